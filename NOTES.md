@@ -1,0 +1,26 @@
+# Notes
+
+## Open questions about the spec
+1. **How can the target reach the safe default on time without breaking the ramp limit?** A jump at
+   the end of the hold would break the limit, and a ramp that only started then would be late. So
+   there are two counts. The target is held for `hold_steps` missing readings, then ramps, and is the
+   safe default by reading number `fallback_steps`, which we take as the spec's "configured number".
+   A configuration or a trial that leaves the ramp too few steps is refused.
+2. **When is a trial over, if the target is more than one ramp below the floor?** Leaving at once
+   would break either the floor or the ramp limit. So the basin stays in trial mode, shown as
+   `ending_trial`, until its target has climbed back to the floor.
+3. **Does a missing reading hold a target that is climbing back to a floor?** We chose the safer
+   answer, no: a dead probe shouldn't keep a basin short of oxygen after its trial was called off.
+   The target climbs to the floor, and is held there. This is the one exception to the hold.
+4. **Must the missing readings be in a row?** We assume so. One plausible reading restarts the count,
+   so a probe that works now and then never causes a fallback.
+
+## Rules that must always hold
+1. Outside trial mode, my basin's target is between the floor and the ceiling.
+2. No step moves the target by more than the ramp limit, in any mode.
+3. A trial never takes the target above the ceiling.
+4. Only the marked call starts a trial, and my plant's code can ban that call.
+5. A missing or implausible reading holds the target at first, and after the configured number of
+   them the target is the safe default.
+6. More ammonia never gets less oxygen.
+7. Once I end a trial, the target returns to the floor as fast as the ramp limit allows.
