@@ -1,0 +1,77 @@
+// A basin's settings, and the test of whether they can all be honoured at once.
+
+// Concentrations are in micrograms per litre.
+pub data Config {
+  // The lowest oxygen target outside a trial, and the highest in any mode.
+  floor: Int,
+  ceiling: Int,
+  // The most that one step may change the target.
+  ramp_limit: Int,
+  // The target rises in a straight line from the floor at low_ammonia to the ceiling at
+  // high_ammonia.
+  low_ammonia: Int,
+  high_ammonia: Int,
+  // A reading outside this range counts as missing.
+  min_plausible: Int = 0,
+  max_plausible: Int,
+  // The target is held for hold_steps missing readings in a row. It then ramps to safe_default,
+  // and is there by missing reading number fallback_steps.
+  safe_default: Int,
+  hold_steps: Int,
+  fallback_steps: Int,
+}
+
+pub type ConfigError =
+  | bad_oxygen_range
+  | bad_ramp_limit
+  | bad_ammonia_range
+  | bad_plausible_range
+  | bad_safe_default
+  | bad_step_counts
+  // Holds the number of steps that the ramp needs after the hold.
+  | fallback_too_soon(Int)
+
+ConfigError is Shown {
+  fn text(self) -> Text {
+    match self {
+      :bad_oxygen_range => "floor must be from 0 to ceiling"
+      :bad_ramp_limit => "ramp_limit must be above 0"
+      :bad_ammonia_range => "low_ammonia must be at least 0, and below high_ammonia"
+      :bad_plausible_range => "min_plausible can't be above max_plausible"
+      :bad_safe_default => "safe_default must be from floor to ceiling"
+      :bad_step_counts => "hold_steps must be at least 0, and below fallback_steps"
+      :fallback_too_soon(steps) =>
+        "fallback_steps must be at least {steps} more than hold_steps, to ramp to safe_default"
+    }
+  }
+}
+
+// Whether the ramp can take a target to the safe default in this many steps.
+pub spec fn Config.reaches_default(self, target: Int, steps: Int) -> Bool {
+  (target - @safe_default).abs() <= steps * @ramp_limit
+}
+
+pub spec fn Config.is_valid(self) -> Bool {
+  0 <= @floor <= @safe_default <= @ceiling
+    and @ramp_limit > 0
+    and 0 <= @low_ammonia < @high_ammonia
+    and @min_plausible <= @max_plausible
+    and 0 <= @hold_steps < @fallback_steps
+    and @reaches_default(@floor, @fallback_steps - @hold_steps)
+    and @reaches_default(@ceiling, @fallback_steps - @hold_steps)
+}
+
+pub fn Config.validate(self) fails ConfigError {
+  claim succeeds == @is_valid()
+
+  if not 0 <= @floor <= @ceiling { fail :bad_oxygen_range }
+  if @ramp_limit <= 0 { fail :bad_ramp_limit }
+  if not 0 <= @low_ammonia < @high_ammonia { fail :bad_ammonia_range }
+  if @min_plausible > @max_plausible { fail :bad_plausible_range }
+  if not @floor <= @safe_default <= @ceiling { fail :bad_safe_default }
+  if not 0 <= @hold_steps < @fallback_steps { fail :bad_step_counts }
+
+  // Otherwise an outage would have to break either the ramp limit or the deadline.
+  steps = max(@safe_default - @floor, @ceiling - @safe_default).ceil_div(@ramp_limit)
+  if steps > @fallback_steps - @hold_steps { fail :fallback_too_soon(steps) }
+}

@@ -1,0 +1,15 @@
+import aeration { Config }
+
+// The settings that the example tests share. The target rises by 1 for every 2 of ammonia, and the
+// ramp needs 4 of the 5 steps after the hold to take it from the floor to the safe default.
+pub const typical = Config {
+  floor: 1_000,
+  ceiling: 3_000,
+  ramp_limit: 400,
+  low_ammonia: 1_000,
+  high_ammonia: 5_000,
+  max_plausible: 50_000,
+  safe_default: 2_500,
+  hold_steps: 3,
+  fallback_steps: 8,
+}
