@@ -28,6 +28,7 @@ pub type ConfigError =
   | bad_plausible_range
   | bad_safe_default
   | bad_step_counts
+  | bad_starting_target
   // Holds the number of steps that the ramp needs after the hold.
   | fallback_too_soon(Int)
 
@@ -40,6 +41,7 @@ ConfigError is Shown {
       :bad_plausible_range => "min_plausible can't be above max_plausible"
       :bad_safe_default => "safe_default must be from floor to ceiling"
       :bad_step_counts => "hold_steps must be at least 0, and below fallback_steps"
+      :bad_starting_target => "the starting target must be from floor to ceiling"
       :fallback_too_soon(steps) =>
         "fallback_steps must be at least {steps} more than hold_steps, to ramp to safe_default"
     }

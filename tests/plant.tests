@@ -1,4 +1,4 @@
-import aeration { Config }
+import aeration { Basin, Config }
 
 // The settings that the example tests share. The target rises by 1 for every 2 of ammonia, and the
 // ramp needs 4 of the 5 steps after the hold to take it from the floor to the safe default.
@@ -12,4 +12,9 @@ pub const typical = Config {
   safe_default: 2_500,
   hold_steps: 3,
   fallback_steps: 8,
+}
+
+// Takes a step for each reading, and returns the targets.
+pub fn targets(edit basin: Basin, readings: [Int]) -> List<Int> {
+  readings.map(reading => basin.step(reading))
 }

@@ -1,0 +1,33 @@
+// The arithmetic of a step: the oxygen that a reading calls for, and the ramp that leads there.
+
+import ./config { Config }
+
+// Whether `oxygen` is the demand for this much ammonia: flat at each end, and between them the
+// least whole number that isn't below the straight line.
+pub spec fn is_demand(config: Config, floor: Int, ammonia: Int, oxygen: Int) -> Bool {
+  if ammonia <= config.low_ammonia { return oxygen == floor }
+  if ammonia >= config.high_ammonia { return oxygen == config.ceiling }
+  span = config.high_ammonia - config.low_ammonia
+  line = (config.ceiling - floor) * (ammonia - config.low_ammonia)
+  (oxygen - floor - 1) * span < line <= (oxygen - floor) * span
+}
+
+// The oxygen that a reading calls for. It's rounded up, to err on the side of more air.
+pub fn demand(config: Config, floor: Int, ammonia: Int) -> Int {
+  proved require config.is_valid() and 0 <= floor <= config.ceiling
+  claim floor <= result <= config.ceiling
+  claim is_demand(config, floor, ammonia, result)
+
+  if ammonia <= config.low_ammonia { return floor }
+  if ammonia >= config.high_ammonia { return config.ceiling }
+  span = i128(config.high_ammonia - config.low_ammonia)
+  line = i128(config.ceiling - floor) * i128(ammonia - config.low_ammonia)
+  floor + Int((line + span - 1) / span)
+}
+
+// Moves from `target` towards `aim`, by no more than `limit`.
+pub fn ramp(target: Int, aim: Int, limit: Int) -> Int {
+  proved require target >= 0 and aim >= 0 and limit > 0
+
+  if aim >= target { target + min(aim - target, limit) } else { target - min(target - aim, limit) }
+}
