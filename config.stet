@@ -77,3 +77,9 @@ pub fn Config.validate(self) fails ConfigError {
   steps = max(@safe_default - @floor, @ceiling - @safe_default).ceil_div(@ramp_limit)
   if steps > @fallback_steps - @hold_steps { fail :fallback_too_soon(steps) }
 }
+
+// The reading, unless it's missing or outside the plausible range.
+internal fn Config.plausible(self, reading: Int?) -> Int? {
+  ammonia = try reading
+  if @min_plausible <= ammonia <= @max_plausible { ammonia } else { none }
+}

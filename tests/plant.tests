@@ -15,6 +15,6 @@ pub const typical = Config {
 }
 
 // Takes a step for each reading, and returns the targets.
-pub fn targets(edit basin: Basin, readings: [Int]) -> List<Int> {
+pub fn targets(edit basin: Basin, readings: [Int?]) -> List<Int> {
   readings.map(reading => basin.step(reading))
 }

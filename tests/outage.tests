@@ -1,0 +1,38 @@
+import aeration { Basin, Config }
+import ./plant { targets, typical }
+
+test "a missing or implausible reading holds the target, which then ramps to the safe default" {
+  bad: Int? = each(none, -1, 50_001, Int.min_value(), Int.max_value())
+  var basin = Basin.new(typical, target: 1_000)
+  expect targets(edit basin, [bad; 3]) == [1_000, 1_000, 1_000]
+  expect targets(edit basin, [bad; 7]) == [1_400, 1_800, 2_200, 2_500, 2_500, 2_500, 2_500]
+  expect basin.missed == 8
+}
+
+test "with no steps to spare, the target is the safe default on the very reading that's configured" {
+  config = Config { ..typical, safe_default: 1_400, hold_steps: 1, fallback_steps: 5 }
+  var basin = Basin.new(config, target: 3_000)
+  expect targets(edit basin, [none; 5]) == [3_000, 2_600, 2_200, 1_800, 1_400]
+}
+
+test "a hold stops a ramp that was under way" {
+  var basin = Basin.new(typical)
+  expect targets(edit basin, [0, none, none, 0]) == [2_100, 2_100, 2_100, 1_700]
+}
+
+test "with no hold, the first missing reading starts the fallback" {
+  var basin = Basin.new(Config { ..typical, hold_steps: 0 }, target: 1_000)
+  expect basin.step(none) == 1_400
+}
+
+test "one plausible reading ends an outage, and the next outage gets a whole hold" {
+  var basin = Basin.new(typical)
+  _ = targets(edit basin, [none; 20])
+  expect basin.step(0) == 2_100 and basin.missed == 0
+  expect targets(edit basin, [none; 4]) == [2_100, 2_100, 2_100, 2_500]
+}
+
+test "both ends of the plausible range are believed" {
+  var basin = Basin.new(Config { ..typical, min_plausible: -50 })
+  expect targets(edit basin, [-50, -51, 50_000, 50_001]) == [2_100, 2_100, 2_500, 2_500]
+}
