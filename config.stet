@@ -63,6 +63,10 @@ pub spec fn Config.is_valid(self) -> Bool {
     and @reaches_default(@ceiling, @fallback_steps - @hold_steps)
 }
 
+pub spec fn Config.allows_trial(self, trial_floor: Int) -> Bool {
+  0 <= trial_floor < @floor and @reaches_default(trial_floor, @fallback_steps - @hold_steps)
+}
+
 pub fn Config.validate(self) fails ConfigError {
   claim succeeds == @is_valid()
 

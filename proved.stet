@@ -24,6 +24,21 @@ pub fn an_outage_ends_at_the_safe_default(edit basin: Basin, readings: [Int?]) {
   }
 }
 
+pub fn an_ended_trial_returns_to_the_floor(edit basin: Basin, readings: [Int?]) {
+  claim if old basin.target + readings.size * basin.config.ramp_limit >= basin.config.floor {
+    basin.mode is :normal and basin.target >= basin.config.floor
+  }
+
+  basin.end_trial()
+  for at, reading in readings {
+    invariant basin.config == old basin.config and basin.mode is not :trial(_)
+    invariant basin.target
+      >= min(basin.config.floor, old basin.target + at * basin.config.ramp_limit)
+
+    _ = basin.step(reading)
+  }
+}
+
 fn is_unusable(config: Config, reading: Int?) -> Bool {
   ammonia = reading else return true
   ammonia < config.min_plausible or ammonia > config.max_plausible
