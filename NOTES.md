@@ -24,3 +24,12 @@
    them the target is the safe default.
 6. More ammonia never gets less oxygen.
 7. Once I end a trial, the target returns to the floor as fast as the ramp limit allows.
+
+## Other rules
+- A trial has no time limit, and an outage doesn't end it. It carries on when readings return.
+- Starting or ending a trial doesn't restart the count of missing readings.
+- Raising a running trial's floor above the target makes the target climb to it, as in question 3.
+- A new basin can't start below its floor, since that would be an unmarked trial. So a program that
+  restarts in a trial starts at the floor or above, and has to start the trial again. The ramp limit
+  doesn't cover that jump.
+- A probe that's stuck on a plausible value is believed.

@@ -1,2 +1,82 @@
 # aeration
-A Stet package that sets a basin's dissolved-oxygen target from its ammonia readings.
+A Stet package that sets a basin's dissolved-oxygen target from its ammonia readings, so that the
+blowers work no harder than the load needs. It holds a minimum oxygen floor, which only an
+explicitly marked low-oxygen trial can remove. It only computes, and needs no grants.
+
+## Using it
+In your project, run `stet add PATH/TO/THIS/FOLDER plant/aeration`. Keep one `Basin` for each basin,
+and call `step` once in every period, even if there was no reading. Ammonia and oxygen are both in
+whole micrograms per litre, so 2 mg/L is `2_000`.
+
+```stet
+import plant/aeration { Basin, Config }
+
+fn main() {
+  var basin = Basin.new(Config {
+    floor: 1_500,
+    ceiling: 3_000,
+    ramp_limit: 400,        // The most that one step may change the target.
+    low_ammonia: 1_000,     // The target rises in a straight line from the floor here,
+    high_ammonia: 4_000,    // to the ceiling here, and is rounded up.
+    max_plausible: 50_000,  // A reading above this, or below min_plausible (0), counts as missing.
+    safe_default: 2_000,
+    hold_steps: 2,          // Hold the target for 2 missing readings in a row, then ramp,
+    fallback_steps: 6,      // and be at the safe default by the 6th.
+  })
+
+  readings: List<Int?> = [4_000, 4_000, none, none, none, 0]
+  Console.print("{readings.map(reading => basin.step(reading))}")
+}
+```
+This prints `[2400, 2800, 2800, 2800, 2400, 2000]`. For a longer example with a trial, build the demo
+with `stet build demo/main.stet -o tmp/demo`, and run `tmp/demo`.
+
+| Call | What it does |
+|-|-|
+| `Basin.new(config)` | Starts a basin at the safe default. After a restart or a change of settings, add `target: n` to ramp from where the blowers are. |
+| `config.validate()` | Fails with a `ConfigError`, as `Basin.new` does, if a setting is out of range or the ramp couldn't reach the safe default on time. |
+| `basin.step(reading)` | Takes a reading or `none`, and returns the new target. |
+| `basin.start_trial(trial_floor)` | Starts a trial, or changes its floor. |
+| `basin.end_trial()` | Ends the trial, if there is one. |
+| `basin.target`, `.mode`, `.config`, `.active_floor()` | Say where the basin stands. |
+| `basin.missed` | Counts the missing readings in a row, up to `fallback_steps`. Use it to raise an alarm. |
+
+## Low-oxygen trials
+`basin.start_trial(400)` lets targets run from 400 to the ceiling, and `start_trial(0)` removes the
+floor altogether. It fails with a `TrialError` if the trial's floor is negative, isn't below the
+configured one, or is so low that an outage couldn't ramp from it to the safe default on time. For a
+deeper trial, raise `fallback_steps`.
+
+After `end_trial()`, a target that's below the floor climbs back at the ramp limit. The basin is
+still in trial mode, shown as `:ending_trial`, until it gets there.
+
+`start_trial` is marked as an opt-out. To ban trials, put this in your package.stet, and a program
+that calls it won't build:
+
+    limits
+      nobody may use plant/aeration.Basin.start_trial
+
+`nobody may use other opt-outs` bans it too. To allow trials in one module, write
+`only src/trials may use plant/aeration.Basin.start_trial` instead.
+
+## What's proved
+These hold for every accepted configuration, and for any readings.
+- Outside trial mode, the target is between the floor and the ceiling.
+- In every mode, the target is between 0 and the ceiling, and no step moves it by more than the ramp
+  limit. Starting or ending a trial doesn't move it at all.
+- A basin starts outside trial mode, and `start_trial` is its only method that enters it. No step
+  takes the target down below a trial's own floor.
+- A plausible reading moves the target as near to the line as the ramp limit allows. From the same
+  state, a higher plausible reading never gives a lower target.
+- The first `hold_steps` missing or implausible readings in a row hold the target, unless it's
+  climbing back to a floor. After `fallback_steps` of them it's the safe default, in a trial too.
+- An ended trial returns to the floor as fast as the ramp limit allows, whatever the readings.
+- Settings and trials are refused exactly when they're out of range or leave the ramp too little
+  time. A refused trial changes nothing.
+- No call panics or overflows.
+
+## What's only tested
+- That a plant's ban stops the build, and that its code can't set a basin's mode, floor or target by
+  hand (test/ban.sh).
+- Which error a refusal gives, and the number in it.
+- The demo.
