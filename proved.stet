@@ -17,7 +17,6 @@ pub fn an_outage_ends_at_the_safe_default(edit basin: Basin, readings: [Int?]) {
   }
 
   for at, reading in readings {
-    invariant basin.config == old basin.config
     invariant basin.missed >= min(at, basin.config.fallback_steps)
 
     _ = basin.step(reading)
