@@ -50,11 +50,15 @@ deeper trial, raise `fallback_steps`.
 After `end_trial()`, a target that's below the floor climbs back at the ramp limit. The basin is
 still in trial mode, shown as `:ending_trial`, until it gets there.
 
-`start_trial` is marked as an opt-out. To ban trials, put this in your package.stet, and a program
-that calls it won't build:
+`start_trial` is marked as an opt-out. To ban trials, add the last line below to the `limits` block
+in your package.stet, and a program that calls it won't build:
 
-    limits
+    limits src/main.stet
       nobody may use plant/aeration.Basin.start_trial
+
+A program can have only one block, and `stet new DIR tool` has already written one, so keep its other
+lines and don't add a second. If you have none, add both lines. The ban covers just the programs that
+its block does, so if your project has several, put it in each one's block.
 
 `nobody may use other opt-outs` bans it too. To allow trials in one module, write
 `only src/trials may use plant/aeration.Basin.start_trial` instead.

@@ -1,23 +1,31 @@
 #!/bin/sh
-# Builds small plant programs against the package, to show that a plant can ban trials and that
-# there's no way round the ban.
+# Builds small plant programs against the package, to show that a plant can ban trials in the way
+# that README.md says, and that there's no way round the ban.
 set -e
 
 package=$PWD
-plant=$(mktemp -d)
-trap 'rm -rf "$plant"' EXIT
-cd "$plant"
-mkdir src
-head -n 1 "$package/package.stet" > package.stet
-stet add "$package" plant/aeration > log 2>&1 || { cat log; exit 1; }
-cp package.stet unlimited
+work=$(mktemp -d)
+trap 'rm -rf "$work"' EXIT
+log=$work/log
 
-# Builds a program that runs the statement $2 and takes a step, under the limit $1.
+quietly() { "$@" > "$log" 2>&1 || { cat "$log"; exit 1; }; }
+
+# The plant starts as a user's project would, with the starter's own limits block.
+quietly stet new "$work/plant" tool
+cd "$work/plant"
+rm src/*
+quietly stet add "$package" plant/aeration
+cp package.stet starter
+grep -q '^limits src/main.stet$' starter || { echo "the starter has no limits block"; exit 1; }
+
+# Adds the line $1 to the starter's block.
+limit() { awk -v line="$1" '{ print } /^limits / { print "  " line }' starter > package.stet; }
+
+# Builds a program that runs the statement $1 and takes a step. $2 is another import, if any.
 build() {
-  printf '%s\n\nlimits\n  %s\n' "$(cat unlimited)" "$1" > package.stet
   cat > src/main.stet <<PROGRAM
 import plant/aeration
-
+$2
 const config = aeration.Config {
   floor: 1_000, ceiling: 3_000, ramp_limit: 400,
   low_ammonia: 1_000, high_ammonia: 5_000, max_plausible: 50_000,
@@ -26,32 +34,58 @@ const config = aeration.Config {
 
 fn main() {
   var basin = aeration.Basin.new(config, target: 1_000)
-  $2
+  $1
   Console.print("{basin.step(0)}")
 }
 PROGRAM
-  stet build --dev > log 2>&1
+  stet build --dev > "$log" 2>&1
 }
 
 prints() {
-  build "$1" "$2" || { cat log; exit 1; }
+  build "$2" "$3" || { cat "$log"; exit 1; }
   printed=$(tmp/main)
-  [ "$printed" = "$3" ] || { echo "$2 printed $printed, not $3"; exit 1; }
+  [ "$printed" = "$1" ] || { echo "$2 printed $printed, not $1"; exit 1; }
 }
 
+# The build has to fail with the error $1, at the statement itself.
 is_refused() {
-  if build "$1" "$2"; then echo "$2 was built under: $1"; exit 1; fi
-  grep -q "^src/main.stet:11:.*error: $3" log || { cat log; exit 1; }
+  if build "$2" "$3"; then echo "$2 was built under:"; cat package.stet; exit 1; fi
+  grep -q "^src/main.stet:11:.*error: $1" "$log" || { cat "$log"; exit 1; }
+}
+
+bans_trials() {
+  prints 1000 "basin.end_trial()"
+  is_refused over-limits "basin.start_trial(500)"
 }
 
 trial=plant/aeration.Basin.start_trial
-ban="nobody may use $trial"
+readme_block=$(sed -n '/^    limits/,/^$/s/^    //p' "$package/README.md")
+ban=$(echo "$readme_block" | tail -n 1 | sed 's/^ *//')
 
-prints "only src/main may use $trial" "basin.start_trial(500)" 600
-prints "$ban" "basin.end_trial()" 1000
-is_refused "$ban" "basin.start_trial(500)" over-limits
-is_refused "nobody may use other opt-outs" "basin.start_trial(500)" over-limits
-is_refused "$ban" "basin.mode = :trial(500)" private-field
-is_refused "$ban" "basin.config.floor = 500" private-field
-is_refused "$ban" "basin.target = 500" private-field
-is_refused "$ban" "basin = aeration.Basin { config, target: 500, mode: :trial(500), missed: 0 }" private-field
+# README.md's line works in the starter's block, and its whole block in a project that has none.
+limit "$ban"
+bans_trials
+{ sed '/^limits /,/^$/d' starter; printf '\n%s\n' "$readme_block"; } > package.stet
+bans_trials
+
+limit "nobody may use other opt-outs"
+bans_trials
+
+limit "only src/main may use $trial"
+prints 600 "basin.start_trial(500)"
+
+cat > src/trials.stet <<'MODULE'
+import plant/aeration { Basin }
+
+pub fn start(edit basin: Basin) { basin.start_trial(500) }
+MODULE
+limit "only src/trials may use $trial"
+prints 600 "trials.start(edit basin)" "import ./trials"
+is_refused over-limits "basin.start_trial(500)" "import ./trials"
+rm src/trials.stet
+
+limit "$ban"
+is_refused private-field "basin.mode = :trial(500)"
+is_refused private-field "basin.config.floor = 500"
+is_refused private-field "basin.target = 500"
+is_refused private-field "basin = aeration.Basin { config, target: 500, mode: :trial(500), missed: 0 }"
