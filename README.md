@@ -61,7 +61,8 @@ lines and don't add a second. If you have none, add both lines. The ban covers j
 its block does, so if your project has several, put it in each one's block.
 
 `nobody may use other opt-outs` bans it too. To allow trials in one module, write
-`only src/trials may use plant/aeration.Basin.start_trial` instead.
+`only src/trials may use plant/aeration.Basin.start_trial` instead. Another package can only start
+a trial if you grant it that call, and either ban stops it even then.
 
 ## What's proved
 These hold for every accepted configuration, and for any readings.

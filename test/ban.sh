@@ -89,3 +89,30 @@ is_refused private-field "basin.mode = :trial(500)"
 is_refused private-field "basin.config.floor = 500"
 is_refused private-field "basin.target = 500"
 is_refused private-field "basin = aeration.Basin { config, target: 500, mode: :trial(500), missed: 0 }"
+
+# A vendor's package that starts a trial needs the plant's grant, and the ban outranks the grant.
+(
+  cd "$work"
+  quietly stet new tuner package empty
+  cd tuner
+  quietly stet add "$package" plant/aeration
+  cat > tuner.stet <<'MODULE'
+pub module
+
+import plant/aeration { Basin, TrialError }
+
+pub fn tune(edit basin: Basin) fails TrialError uses Basin.start_trial { basin.start_trial(500) }
+MODULE
+)
+cp starter package.stet
+quietly stet add "$work/tuner" vendor/tuner
+is_refused package-not-granted "tuner.tune(edit basin)" "import vendor/tuner"
+echo "  may use aeration.Basin.start_trial" >> package.stet
+prints 600 "tuner.tune(edit basin)" "import vendor/tuner"
+
+cp package.stet starter
+for line in "$ban" "nobody may use other opt-outs"; do
+  limit "$line"
+  if build "tuner.tune(edit basin)" "import vendor/tuner"; then echo "a vendor got round: $line"; exit 1; fi
+  grep -q "error: over-limits: .*Basin.start_trial" "$log" || { cat "$log"; exit 1; }
+done
