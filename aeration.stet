@@ -49,9 +49,15 @@ pub type Basin {
   claim if @mode is :trial(floor) { @config.allows_trial(floor) }
   // However long an outage goes on, there's still time to ramp to the safe default.
   claim @config.reaches_default(@target, @config.fallback_steps - max(@missed, @config.hold_steps))
-  // There's one way into trial mode, so banning it is enough.
+  // No call can make the blowers jump, or change the limits that they're held to.
+  claim every method {
+    @config == old @config and (@target - old @target).abs() <= @config.ramp_limit
+  }
+  // Only a step moves the target or counts a reading, so the limits hold for each period.
+  claim every method except [step] { @target == old @target and @missed == old @missed }
+  // There's one way to start, deepen or resume a trial, so banning it is enough.
   claim every method except [start_trial] {
-    if old @mode is :normal { @mode is :normal }
+    @mode == old @mode or @mode is :normal or (@mode is :ending_trial and old @mode is :trial(_))
   }
 
 // The first step ramps from `target`, or from the safe default if that's left out. After a restart
