@@ -8,6 +8,11 @@ must not panic
 
 import ./config
 import ./pacing { demand, ramp }
+import ./seal { Seal }
+
+// No other function can make or change a basin, even in this file, except by calling these. So each
+// change is made by a method, and has to keep Basin's claims about every method.
+claim never uses Seal.of except [Basin.new, Basin.step, Basin.start_trial, Basin.end_trial]
 
 pub type Config = config.Config
 pub type ConfigError = config.ConfigError
@@ -41,7 +46,9 @@ pub type Basin {
   pub readonly mode: Mode = :normal,
   // How many readings in a row were missing or implausible. It stops at fallback_steps.
   pub readonly missed: Int = 0,
+  seal: Seal<(Config, Int, Mode, Int)>,
 }
+  claim @seal.state == (@config, @target, @mode, @missed)
   claim @config.is_valid() and 0 <= @missed <= @config.fallback_steps
   claim 0 <= @target <= @config.ceiling
   claim if @mode is :normal { @config.floor <= @target }
@@ -60,6 +67,13 @@ pub type Basin {
     @mode == old @mode or @mode is :normal or (@mode is :ending_trial and old @mode is :trial(_))
   }
 
+// Code can't compare a seal, and it only repeats the other fields.
+Basin is Equal {
+  fn equals(self, other: Self) -> Bool {
+    (@config, @target, @mode, @missed) == (other.config, other.target, other.mode, other.missed)
+  }
+}
+
 // The first step ramps from `target`, or from the safe default if that's left out. After a restart
 // or a change of settings, pass the target that the blowers are working to.
 pub fn Basin.new(config: Config, target: Int? = none) -> Basin fails ConfigError {
@@ -75,7 +89,7 @@ pub fn Basin.new(config: Config, target: Int? = none) -> Basin fails ConfigError
   config.validate()
   first = target else config.safe_default
   if not config.floor <= first <= config.ceiling { fail :bad_starting_target }
-  Basin { config, target: first }
+  Basin { config, target: first, seal: Seal.of((config, first, Mode.normal, 0)) }
 }
 
 // The floor that steps work to: a running trial's own, or else the configured one.
@@ -115,6 +129,7 @@ pub fn Basin.step(edit self, reading: Int?) -> Int {
   @missed = missed
   @target = ramp(@target, aim, @config.ramp_limit)
   if @mode is :ending_trial and @target >= @config.floor { @mode = :normal }
+  @seal = Seal.of((@config, @target, @mode, @missed))
   @target
 }
 
@@ -133,6 +148,7 @@ pub restricted fn Basin.start_trial(edit self, trial_floor: Int) fails TrialErro
   lowest = i128(@config.safe_default) - reach
   if trial_floor < lowest { fail :too_deep(Int(lowest)) }
   @mode = :trial(trial_floor)
+  @seal = Seal.of((@config, @target, @mode, @missed))
 }
 
 // Ends the trial, if there is one. A target that's below the floor climbs back by the ramp limit in
@@ -142,6 +158,7 @@ pub fn Basin.end_trial(edit self) {
   claim @config == old @config and @target == old @target and @missed == old @missed
 
   @mode = if @target < @config.floor { :ending_trial } else { :normal }
+  @seal = Seal.of((@config, @target, @mode, @missed))
 }
 
 // Whether the target is as near to `aim` as one step from `previous` could bring it.

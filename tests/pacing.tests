@@ -35,3 +35,15 @@ test "the largest settings don't overflow" {
 
   expect targets(edit basin, [most - 1, 0, most, 1]) == [most - 1, 0, most, 1]
 }
+
+test "basins are equal when their settings, target, mode and count are" {
+  basin = Basin.new(typical)
+  expect basin == Basin.new(typical)
+  expect basin != Basin.new(Config { ..typical, max_plausible: 40_000 })
+  expect basin != Basin.new(typical, target: 1_000)
+
+  var in_trial = copy basin, in_outage = copy basin
+  in_trial.start_trial(500)
+  _ = in_outage.step(none)
+  expect basin != in_trial and basin != in_outage
+}
