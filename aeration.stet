@@ -26,7 +26,7 @@ pub type Mode =
 
 pub type TrialError =
   | bad_trial_floor
-  // Holds the lowest trial floor that would be accepted.
+  // Holds the lowest trial floor that would be accepted, or the configured floor if none would be.
   | too_deep(Int)
 
 TrialError is Shown {
@@ -86,6 +86,10 @@ pub fn Basin.new(config: Config, target: Int? = none) -> Basin fails ConfigError
       and result.mode is :normal
   }
 
+  claim if fails error {
+    if config.is_valid() { error is :bad_starting_target } else { config.has_fault(error) }
+  }
+
   config.validate()
   first = target else config.safe_default
   if not config.floor <= first <= config.ceiling { fail :bad_starting_target }
@@ -138,6 +142,14 @@ pub fn Basin.step(edit self, reading: Int?) -> Int {
 pub restricted fn Basin.start_trial(edit self, trial_floor: Int) fails TrialError {
   weakens "The basin's oxygen target may go below its configured floor."
   claim succeeds == @config.allows_trial(trial_floor)
+  claim (fails :bad_trial_floor) == (trial_floor < 0 or trial_floor >= @config.floor)
+
+  // The floor that's offered is the lowest that's accepted, unless there's no room for any trial.
+  claim if fails :too_deep(lowest) {
+    (lowest == @config.floor or @config.allows_trial(lowest))
+      and every lower in 0..lowest { not @config.allows_trial(lower) }
+  }
+
   claim @mode == if succeeds { :trial(trial_floor) } else { old @mode }
   claim @config == old @config and @target == old @target and @missed == old @missed
 

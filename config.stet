@@ -67,8 +67,28 @@ pub spec fn Config.allows_trial(self, trial_floor: Int) -> Bool {
   0 <= trial_floor < @floor and @reaches_default(trial_floor, @fallback_steps - @hold_steps)
 }
 
+// Whether the error is true of these settings, so that it sends the user to one that's really
+// wrong.
+pub spec fn Config.has_fault(self, error: ConfigError) -> Bool {
+  match error {
+    :bad_oxygen_range => @floor < 0 or @floor > @ceiling
+    :bad_ramp_limit => @ramp_limit <= 0
+    :bad_ammonia_range => @low_ammonia < 0 or @low_ammonia >= @high_ammonia
+    :bad_plausible_range => @min_plausible > @max_plausible
+    :bad_safe_default => @safe_default < @floor or @safe_default > @ceiling
+    :bad_step_counts => @hold_steps < 0 or @hold_steps >= @fallback_steps
+    :bad_starting_target => false
+    // The number is the fewest steps that would do, and the settings give fewer.
+    :fallback_too_soon(steps) => @reaches_default(@floor, steps)
+      and @reaches_default(@ceiling, steps)
+      and not (@reaches_default(@floor, steps - 1) and @reaches_default(@ceiling, steps - 1))
+      and @fallback_steps - @hold_steps < steps
+  }
+}
+
 pub fn Config.validate(self) fails ConfigError {
   claim succeeds == @is_valid()
+  claim if fails error { @has_fault(error) }
 
   if not 0 <= @floor <= @ceiling { fail :bad_oxygen_range }
   if @ramp_limit <= 0 { fail :bad_ramp_limit }

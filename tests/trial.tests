@@ -38,6 +38,12 @@ test "a trial that's refused changes nothing" {
   expect basin.mode == :normal
 }
 
+test "settings with no time to spare allow no trial at all" {
+  var basin = Basin.new(Config { ..typical, ramp_limit: 300 })
+  expect basin.start_trial(999) fails :too_deep(1_000)
+  expect basin.start_trial(1_000) fails :bad_trial_floor
+}
+
 test "an ended trial climbs to the floor whatever the probe says, and only then is it over" {
   reading: Int? = each(0, none, -1)
   var basin = without_oxygen()
