@@ -1,0 +1,45 @@
+// What a plant's engineer reads when a call is refused. Each message comes from a real refusal.
+
+import aeration { Basin, Config }
+import ./plant { typical }
+
+fn settings_message(config: Config, target: Int? = none) -> Text {
+  _ = Basin.new(config, target) catch error { return "{error}" }
+  "accepted"
+}
+
+fn trial_message(trial_floor: Int) -> Text {
+  var basin = Basin.new(typical) catch error { return "{error}" }
+  basin.start_trial(trial_floor) catch error { return "{error}" }
+  "accepted"
+}
+
+test "a bad setting's message names that setting, and says what it must be" {
+  expect settings_message(Config { ..typical, floor: -1 }) == "floor must be from 0 to ceiling"
+  expect settings_message(Config { ..typical, ramp_limit: 0 }) == "ramp_limit must be above 0"
+  expect settings_message(Config { ..typical, low_ammonia: 5_000 })
+    == "low_ammonia must be at least 0, and below high_ammonia"
+  expect settings_message(Config { ..typical, min_plausible: 50_001 })
+    == "min_plausible can't be above max_plausible"
+  expect settings_message(Config { ..typical, safe_default: 999 })
+    == "safe_default must be from floor to ceiling"
+  expect settings_message(Config { ..typical, hold_steps: 8 })
+    == "hold_steps must be at least 0, and below fallback_steps"
+  expect settings_message(typical, target: 999)
+    == "the starting target must be from floor to ceiling"
+}
+
+test "a fallback that's too soon says how many steps it needs, and that many is enough" {
+  slow = Config { ..typical, ramp_limit: 100 }
+  expect settings_message(slow)
+    == "fallback_steps must be at least 15 more than hold_steps, to ramp to safe_default"
+  expect settings_message(Config { ..slow, fallback_steps: slow.hold_steps + 15 }) == "accepted"
+}
+
+test "a refused trial's message says which floors are allowed" {
+  expect trial_message(each(-1, 1_000))
+    == "a trial's floor must be at least 0, and below the configured floor"
+  expect trial_message(499)
+    == "from below 500, the target couldn't ramp to safe_default within fallback_steps"
+  expect trial_message(500) == "accepted"
+}
