@@ -31,3 +31,8 @@ pub fn ramp(target: Int, aim: Int, limit: Int) -> Int {
 
   if aim >= target { target + min(aim - target, limit) } else { target - min(target - aim, limit) }
 }
+
+pub proof fn demand_never_falls(config: Config, floor: Int, less: Int, more: Int) {
+  require config.is_valid() and 0 <= floor <= config.ceiling and less <= more
+  claim demand(config, floor, less) <= demand(config, floor, more)
+}

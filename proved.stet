@@ -1,13 +1,70 @@
 // Rules that span several calls. Each function makes the real calls, and is only here to be proved.
 
 import ./aeration { Basin, Config }
+import ./pacing { demand_never_falls }
 
 pub fn more_ammonia_never_gets_less_oxygen(basin: Basin, less: Int, more: Int) -> Bool {
   require basin.config.min_plausible <= less <= more <= basin.config.max_plausible
   claim result
 
   var cleaner = copy basin, dirtier = copy basin
+  proof demand_never_falls(basin.config, basin.active_floor(), less, more)
   cleaner.step(less) <= dirtier.step(more)
+}
+
+// Each pair is a reading for the cleaner basin, and one that's no lower for the dirtier.
+pub fn a_heavier_load_never_falls_behind(basin: Basin, loads: [(Int, Int)]) -> Bool {
+  require every load in loads {
+    basin.config.min_plausible <= load.0 <= load.1 <= basin.config.max_plausible
+  }
+
+  claim result
+
+  var cleaner = copy basin, dirtier = copy basin
+  for (less, more) in loads {
+    invariant cleaner.config == basin.config and dirtier.config == basin.config
+    invariant cleaner.active_floor() == dirtier.active_floor() and cleaner.target <= dirtier.target
+
+    proof demand_never_falls(basin.config, cleaner.active_floor(), less, more)
+    if cleaner.step(less) > dirtier.step(more) { return false }
+  }
+
+  true
+}
+
+// No trial, and nothing that went before, can keep a heavily loaded basin short of air.
+pub fn a_peak_load_reaches_the_ceiling(edit basin: Basin, readings: [Int]) {
+  require every ammonia in readings {
+    ammonia >= basin.config.high_ammonia and not is_unusable(basin.config, ammonia)
+  }
+
+  claim basin.target
+    == min(basin.config.ceiling, old basin.target + readings.size * basin.config.ramp_limit)
+
+  for at, ammonia in readings {
+    invariant basin.config == old basin.config
+    invariant basin.target
+      == min(basin.config.ceiling, old basin.target + at * basin.config.ramp_limit)
+
+    _ = basin.step(ammonia)
+  }
+}
+
+pub fn a_short_outage_holds_the_target(edit basin: Basin, readings: [Int?]) {
+  require every reading in readings { is_unusable(basin.config, reading) }
+  require basin.missed == 0 and readings.size <= basin.config.hold_steps
+  claim if old basin.target >= (old basin).active_floor() { basin.target == old basin.target }
+
+  // Even a target that's climbing back to a floor is never lowered.
+  claim basin.target >= old basin.target
+
+  for at, reading in readings {
+    invariant basin.config == old basin.config and basin.missed == at
+    invariant basin.active_floor() == (old basin).active_floor()
+    invariant old basin.target <= basin.target <= max(old basin.target, basin.active_floor())
+
+    _ = basin.step(reading)
+  }
 }
 
 pub fn an_outage_ends_at_the_safe_default(edit basin: Basin, readings: [Int?]) {
