@@ -5,6 +5,7 @@
 pub module
 
 must not panic
+must be proved
 
 import ./config
 import ./pacing { demand, ramp }
