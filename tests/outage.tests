@@ -36,3 +36,28 @@ test "both ends of the plausible range are believed" {
   var basin = Basin.new(Config { ..typical, min_plausible: -50 })
   expect targets(edit basin, [-50, -51, 50_000, 50_001]) == [2_100, 2_100, 2_500, 2_500]
 }
+
+test "a reading that's off the top of the scale is an outage, even though that lowers the target" {
+  var basin = Basin.new(typical, target: 3_000)
+  expect targets(edit basin, [50_000; 6]) == [3_000; 6]
+  expect targets(edit basin, [50_001; 6]) == [3_000, 3_000, 3_000, 2_600, 2_500, 2_500]
+}
+
+test "a probe that works now and then never causes a fallback" {
+  var basin = Basin.new(typical, target: 1_000)
+  for _ in 0..5 {
+    expect targets(edit basin, [none, none, none, 0]) == [1_000; 4]
+  }
+}
+
+test "starting or ending a trial doesn't put off the fallback" {
+  var basin = Basin.new(typical, target: 1_000)
+  for _ in 0..4 {
+    basin.start_trial(500)
+    _ = basin.step(none)
+    basin.end_trial()
+    _ = basin.step(none)
+  }
+
+  expect basin.missed == 8 and basin.target == 2_500
+}
