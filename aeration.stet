@@ -5,7 +5,6 @@
 pub module
 
 must not panic
-must be proved
 
 import ./config
 import ./pacing { demand, ramp }

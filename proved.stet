@@ -1,5 +1,8 @@
 // Rules that span several calls. Each function makes the real calls, and is only here to be proved.
 
+// This covers the modules that are imported too, so no claim can quietly become a tested one.
+must be proved
+
 import ./aeration { Basin, Config }
 import ./pacing { demand_never_falls }
 
