@@ -14,16 +14,21 @@
    The target climbs to the floor, and is held there. This is the one exception to the hold.
 4. **Must the missing readings be in a row?** We assume so. One plausible reading restarts the count,
    so a probe that works now and then never causes a fallback.
+5. **Should a reading above `max_plausible` be allowed to lower the target?** The spec treats it as
+   missing, so we do. But if a real shock load goes off the top of the scale, a target at the ceiling
+   falls to the safe default while the load is at its worst. Until that's decided, set
+   `max_plausible` above any real load, and raise an alarm on `missed`.
 
 ## Rules that must always hold
 1. Outside trial mode, my basin's target is between the floor and the ceiling.
-2. No step moves the target by more than the ramp limit, in any mode.
+2. No step moves the target by more than the ramp limit, in any mode, and nothing else moves it.
 3. A trial never takes the target above the ceiling.
 4. Only the marked call starts a trial, and my plant's code can ban that call.
 5. A missing or implausible reading holds the target at first, and after the configured number of
    them the target is the safe default.
-6. More ammonia never gets less oxygen.
+6. More ammonia never gets less oxygen, among plausible readings (see question 5).
 7. Once I end a trial, the target returns to the floor as fast as the ramp limit allows.
+8. A refusal tells me what's really wrong.
 
 ## Other rules
 - A trial has no time limit, and an outage doesn't end it. It carries on when readings return.

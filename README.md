@@ -68,20 +68,40 @@ a trial if you grant it that call, and either ban stops it even then.
 These hold for every accepted configuration, and for any readings.
 - Outside trial mode, the target is between the floor and the ceiling.
 - In every mode, the target is between 0 and the ceiling, and no step moves it by more than the ramp
-  limit. Starting or ending a trial doesn't move it at all.
-- A basin starts outside trial mode, and `start_trial` is its only method that enters it. No step
-  takes the target down below a trial's own floor.
-- A plausible reading moves the target as near to the line as the ramp limit allows. From the same
-  state, a higher plausible reading never gives a lower target.
+  limit. Only a step moves it or changes the count of missing readings, and nothing changes a basin's
+  settings.
+- A basin starts outside trial mode, and only `start_trial` starts a trial, changes its floor or
+  resumes it. No step takes the target down below a trial's own floor.
+- A plausible reading moves the target as near to the line as the ramp limit allows, so a lasting
+  peak load takes it to the ceiling, in a trial too. From the same state, a run of higher plausible
+  readings never gives a lower target, at any step.
 - The first `hold_steps` missing or implausible readings in a row hold the target, unless it's
   climbing back to a floor. After `fallback_steps` of them it's the safe default, in a trial too.
 - An ended trial returns to the floor as fast as the ramp limit allows, whatever the readings.
 - Settings and trials are refused exactly when they're out of range or leave the ramp too little
-  time. A refused trial changes nothing.
+  time. The error names a fault that they really have, and any number in it is the least that would
+  do. If the settings leave no time for any trial, `:too_deep` holds the configured floor. A refused
+  trial changes nothing.
 - No call panics or overflows.
 
+The first three also bind code that's added to the package. A new function can't make or change a
+basin except through `new`, `step`, `start_trial` and `end_trial`, and a method that's added to that
+list has to keep the same rules.
+
+## Where the proofs stop
+- They're about one basin, from `Basin.new` on. Any code can replace a basin with a new one or with
+  an earlier copy, and the ramp limit doesn't cover that jump.
+- They count steps and not time, so it's up to you to call `step` just once in each period.
+- They're about the target, and not the oxygen in the water or whether a plausible reading is true.
+- A change to this package could still forge a basin on purpose, by editing seal.stet or by making a
+  seal in a constant, which the compiler's check doesn't see.
+
 ## What's only tested
-- That a plant's ban stops the build, and that its code can't set a basin's mode, floor or target by
-  hand (test/ban.sh).
-- Which error a refusal gives, and the number in it.
-- The demo.
+- That a plant's ban stops the build, that another package needs a grant to start a trial, and that
+  a plant's code can't set a basin's mode, floor or target by hand (test/ban.sh). The compiler
+  enforces these, and they aren't claims.
+- The wording of each refusal, and `==` on basins.
+- The example above (test/readme.sh), and the demo.
+
+test/additions.sh adds functions that break the rules to a copy of the package, to show that each is
+refused. No rule relies on a check at run time, apart from the refusals of settings and trials.
