@@ -25,7 +25,6 @@ pub fn a_heavier_load_never_falls_behind(basin: Basin, loads: [(Int, Int)]) -> B
 
   var cleaner = copy basin, dirtier = copy basin
   for (less, more) in loads {
-    invariant cleaner.config == basin.config and dirtier.config == basin.config
     invariant cleaner.active_floor() == dirtier.active_floor() and cleaner.target <= dirtier.target
 
     proof demand_never_falls(basin.config, cleaner.active_floor(), less, more)
@@ -45,7 +44,6 @@ pub fn a_peak_load_reaches_the_ceiling(edit basin: Basin, readings: [Int]) {
     == min(basin.config.ceiling, old basin.target + readings.size * basin.config.ramp_limit)
 
   for at, ammonia in readings {
-    invariant basin.config == old basin.config
     invariant basin.target
       == min(basin.config.ceiling, old basin.target + at * basin.config.ramp_limit)
 
@@ -64,7 +62,6 @@ pub fn a_short_outage_holds_the_target(edit basin: Basin, readings: [Int?]) {
   for at, reading in readings {
     invariant basin.config == old basin.config and basin.missed == at
     invariant basin.active_floor() == (old basin).active_floor()
-    invariant old basin.target <= basin.target <= max(old basin.target, basin.active_floor())
 
     _ = basin.step(reading)
   }
