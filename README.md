@@ -85,8 +85,8 @@ These hold for every accepted configuration, and for any readings.
 - No call panics or overflows.
 
 The first three also bind code that's added to the package. A new function can't make or change a
-basin except through `new`, `step`, `start_trial` and `end_trial`, and a method that's added to that
-list has to keep the same rules.
+basin except through `new`, `step`, `start_trial` and `end_trial`, and an `edit self` method that's
+added to that list has to keep the same rules.
 
 ## Where the proofs stop
 - They're about one basin, from `Basin.new` on. Any code can replace a basin with a new one or with
