@@ -1,0 +1,22 @@
+import aeration { Basin, Config }
+import ./plant { targets, typical }
+
+// What README.md says to do after a restart or a change of settings.
+fn restarted(basin: Basin, config: Config) -> Basin { Basin.new(config, target: basin.target) }
+
+test "a program that restarts in every period still falls back, and can raise its alarm" {
+  var basin = Basin.new(typical, target: 1_000)
+  for _ in 0..typical.fallback_steps {
+    basin = restarted(basin, typical)
+    _ = basin.step(none)
+  }
+
+  expect (basin.target, basin.missed) == (2_500, 8)
+}
+
+test "a change of settings doesn't give a dead probe a second hold" {
+  var basin = Basin.new(typical, target: 1_000)
+  expect targets(edit basin, [none; 4]) == [1_000, 1_000, 1_000, 1_400]
+  basin = restarted(basin, Config { ..typical, high_ammonia: 4_000 })
+  expect targets(edit basin, [none; 4]) == [1_800, 2_200, 2_500, 2_500]
+}
