@@ -3,7 +3,7 @@
 // This covers the modules that are imported too, so no claim can quietly become a tested one.
 must be proved
 
-import ./aeration { Basin, Config }
+import ./aeration { Basin, Config, ConfigError }
 import ./pacing { demand_never_falls }
 
 pub fn more_ammonia_never_gets_less_oxygen(basin: Basin, less: Int, more: Int) -> Bool {
@@ -93,6 +93,52 @@ pub fn an_ended_trial_returns_to_the_floor(edit basin: Basin, readings: [Int?]) 
 
     _ = basin.step(reading)
   }
+}
+
+pub fn a_restart_outside_a_trial_loses_nothing(basin: Basin) -> Basin fails ConfigError {
+  require basin.mode is :normal
+  claim succeeds and identical(result, basin)
+
+  restarted(basin, basin.config)
+}
+
+// The program restarts before every reading, and may have been in a trial at first.
+pub fn restarts_never_put_off_the_fallback(edit basin: Basin, readings: [Int?]) fails ConfigError {
+  require every reading in readings { is_unusable(basin.config, reading) }
+  claim succeeds
+  claim if old basin.missed + readings.size >= basin.config.fallback_steps {
+    basin.target == basin.config.safe_default
+  }
+
+  for at, reading in readings {
+    invariant basin.config == old basin.config
+    invariant basin.missed >= min(old basin.missed + at, basin.config.fallback_steps)
+
+    basin = restarted(basin, basin.config)
+    _ = basin.step(reading)
+  }
+}
+
+// Missing readings from before the change still count, so only the ramp limit can make it late.
+pub fn new_settings_never_put_off_the_fallback(edit basin: Basin, config: Config, readings: [Int?])
+    fails ConfigError {
+  require every reading in readings { is_unusable(config, reading) }
+  spec is_due = old basin.missed + readings.size >= config.fallback_steps
+  spec is_in_reach = config.reaches_default(old basin.target, readings.size)
+  claim if succeeds and is_due and is_in_reach { basin.target == config.safe_default }
+
+  basin = restarted(basin, config)
+  carried = basin.missed
+  for at, reading in readings {
+    invariant basin.config == config and basin.missed >= min(carried + at, config.fallback_steps)
+
+    _ = basin.step(reading)
+  }
+}
+
+// What README.md says to do after a restart or a change of settings.
+fn restarted(basin: Basin, config: Config) -> Basin fails ConfigError {
+  Basin.new(config, target: max(basin.target, config.floor))
 }
 
 fn is_unusable(config: Config, reading: Int?) -> Bool {
