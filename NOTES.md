@@ -25,7 +25,7 @@
 3. A trial never takes the target above the ceiling.
 4. Only the marked call starts a trial, and my plant's code can ban that call.
 5. A missing or implausible reading holds the target at first, and after the configured number of
-   them the target is the safe default.
+   them the target is the safe default. A restart that passes on the count doesn't put that off.
 6. More ammonia never gets less oxygen, among plausible readings (see question 5).
 7. Once I end a trial, the target returns to the floor as fast as the ramp limit allows.
 8. A refusal tells me what's really wrong.
@@ -34,7 +34,5 @@
 - A trial has no time limit, and an outage doesn't end it. It carries on when readings return.
 - Starting or ending a trial doesn't restart the count of missing readings.
 - Raising a running trial's floor above the target makes the target climb to it, as in question 3.
-- A new basin can't start below its floor, since that would be an unmarked trial. So a program that
-  restarts in a trial starts at the floor or above, and has to start the trial again. The ramp limit
-  doesn't cover that jump.
+- A new basin can't start with a negative count of missing readings.
 - A probe that's stuck on a plausible value is believed.

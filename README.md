@@ -33,13 +33,26 @@ with `stet build demo/main.stet -o tmp/demo`, and run `tmp/demo`.
 
 | Call | What it does |
 |-|-|
-| `Basin.new(config)` | Starts a basin at the safe default. After a restart or a change of settings, add `target: n` to ramp from where the blowers are. |
+| `Basin.new(config)` | Starts a basin at the safe default. |
+| `Basin.new(config, target: t, missed: n)` | Carries on from an earlier basin (see below). |
 | `config.validate()` | Fails with a `ConfigError`, as `Basin.new` does, if a setting is out of range or the ramp couldn't reach the safe default on time. |
 | `basin.step(reading)` | Takes a reading or `none`, and returns the new target. |
 | `basin.start_trial(trial_floor)` | Starts a trial, or changes its floor. |
 | `basin.end_trial()` | Ends the trial, if there is one. |
 | `basin.target`, `.mode`, `.config`, `.active_floor()` | Say where the basin stands. |
 | `basin.missed` | Counts the missing readings in a row, up to `fallback_steps`. Use it to raise an alarm. |
+
+## Restarts and changes of settings
+Save `basin.target` and `basin.missed` after each step, and pass both to `Basin.new`. The target then
+ramps from where the blowers are, and an outage that's under way carries on. If you leave out
+`missed`, a dead probe gets a second hold, and the safe default comes late.
+
+- It fails with `:bad_starting_target` if the target isn't between the floor and the ceiling, as can
+  happen in a trial, or when you raise the floor or lower the ceiling. Pass the nearest target that
+  is. The ramp limit doesn't cover that jump.
+- The new basin isn't in a trial. To carry on with one, call `start_trial` again.
+- If new settings leave too few steps to reach the safe default on time, the target ramps there at
+  the ramp limit, and `missed` is lowered to match the steps that are left.
 
 ## Low-oxygen trials
 `basin.start_trial(400)` lets targets run from 400 to the ceiling, and `start_trial(0)` removes the
@@ -77,6 +90,8 @@ These hold for every accepted configuration, and for any readings.
   readings never gives a lower target, at any step.
 - The first `hold_steps` missing or implausible readings in a row hold the target, unless it's
   climbing back to a floor. After `fallback_steps` of them it's the safe default, in a trial too.
+- If you pass `target` and `missed`, a restart outside a trial changes nothing. No restart then puts
+  off the fallback, and new settings only do if the ramp needs longer.
 - An ended trial returns to the floor as fast as the ramp limit allows, whatever the readings.
 - Settings and trials are refused exactly when they're out of range or leave the ramp too little
   time. The error names a fault that they really have, and any number in it is the least that would
@@ -89,8 +104,8 @@ basin except through `new`, `step`, `start_trial` and `end_trial`, and an `edit 
 added to that list has to keep the same rules.
 
 ## Where the proofs stop
-- They're about one basin, from `Basin.new` on. Any code can replace a basin with a new one or with
-  an earlier copy, and the ramp limit doesn't cover that jump.
+- Any code can replace a basin with a new one or with an earlier copy. The ramp limit doesn't cover
+  that jump, and the count of missing readings is then that basin's.
 - They count steps and not time, so it's up to you to call `step` just once in each period.
 - They're about the target, and not the oxygen in the water or whether a plausible reading is true.
 - A change to this package could still forge a basin on purpose, by editing seal.stet or by making a

@@ -75,25 +75,41 @@ Basin is Equal {
 }
 
 // The first step ramps from `target`, or from the safe default if that's left out. After a restart
-// or a change of settings, pass the target that the blowers are working to.
-pub fn Basin.new(config: Config, target: Int? = none) -> Basin fails ConfigError {
+// or a change of settings, pass the old basin's `target` and `missed`. Without `missed`, an outage
+// that's under way gets a second hold, and falls back late.
+pub fn Basin.new(config: Config, target: Int? = none, missed: Int = 0) -> Basin fails ConfigError {
   spec start = target else config.safe_default
-  claim succeeds == (config.is_valid() and config.floor <= start <= config.ceiling)
+  claim succeeds == (config.is_valid() and config.floor <= start <= config.ceiling and missed >= 0)
   claim if succeeds {
-    result.config == config
-      and result.target == start
-      and result.missed == 0
-      and result.mode is :normal
+    result.config == config and result.target == start and result.mode is :normal
+  }
+
+  // The count is kept, or as much of it as leaves the ramp time to reach the safe default.
+  claim if succeeds {
+    result.missed == missed
+      or (result.missed < missed
+        and not config.reaches_default(start, config.fallback_steps - result.missed - 1))
   }
 
   claim if fails error {
-    if config.is_valid() { error is :bad_starting_target } else { config.has_fault(error) }
+    if not config.is_valid() {
+      config.has_fault(error)
+    } else if config.floor <= start <= config.ceiling {
+      error is :bad_starting_count
+    } else {
+      error is :bad_starting_target
+    }
   }
 
   config.validate()
   first = target else config.safe_default
   if not config.floor <= first <= config.ceiling { fail :bad_starting_target }
-  Basin { config, target: first, seal: Seal.of((config, first, Mode.normal, 0)) }
+  if missed < 0 { fail :bad_starting_count }
+
+  // New settings may leave the ramp too few steps. The hold is then over, and it starts at once.
+  ramp_steps = (first - config.safe_default).abs().ceil_div(config.ramp_limit)
+  count = min(missed, config.fallback_steps - ramp_steps)
+  Basin { config, target: first, missed: count, seal: Seal.of((config, first, Mode.normal, count)) }
 }
 
 // The floor that steps work to: a running trial's own, or else the configured one.

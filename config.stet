@@ -29,6 +29,7 @@ pub type ConfigError =
   | bad_safe_default
   | bad_step_counts
   | bad_starting_target
+  | bad_starting_count
   // Holds the number of steps that the ramp needs after the hold.
   | fallback_too_soon(Int)
 
@@ -42,6 +43,7 @@ ConfigError is Shown {
       :bad_safe_default => "safe_default must be from floor to ceiling"
       :bad_step_counts => "hold_steps must be at least 0, and below fallback_steps"
       :bad_starting_target => "the starting target must be from floor to ceiling"
+      :bad_starting_count => "the starting count of missing readings must be at least 0"
       :fallback_too_soon(steps) =>
         "fallback_steps must be at least {steps} more than hold_steps, to ramp to safe_default"
     }
@@ -77,7 +79,7 @@ pub spec fn Config.has_fault(self, error: ConfigError) -> Bool {
     :bad_plausible_range => @min_plausible > @max_plausible
     :bad_safe_default => @safe_default < @floor or @safe_default > @ceiling
     :bad_step_counts => @hold_steps < 0 or @hold_steps >= @fallback_steps
-    :bad_starting_target => false
+    :bad_starting_target | :bad_starting_count => false
     // The number is the fewest steps that would do, and the settings give fewer.
     :fallback_too_soon(steps) => @reaches_default(@floor, steps)
       and @reaches_default(@ceiling, steps)

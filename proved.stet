@@ -125,6 +125,7 @@ pub fn new_settings_never_put_off_the_fallback(edit basin: Basin, config: Config
   require every reading in readings { is_unusable(config, reading) }
   spec is_due = old basin.missed + readings.size >= config.fallback_steps
   spec is_in_reach = config.reaches_default(old basin.target, readings.size)
+  claim succeeds == config.is_valid()
   claim if succeeds and is_due and is_in_reach { basin.target == config.safe_default }
 
   basin = restarted(basin, config)
@@ -138,7 +139,8 @@ pub fn new_settings_never_put_off_the_fallback(edit basin: Basin, config: Config
 
 // What README.md says to do after a restart or a change of settings.
 fn restarted(basin: Basin, config: Config) -> Basin fails ConfigError {
-  Basin.new(config, target: max(basin.target, config.floor))
+  nearest = min(max(basin.target, config.floor), config.ceiling)
+  Basin.new(config, target: nearest, missed: basin.missed)
 }
 
 fn is_unusable(config: Config, reading: Int?) -> Bool {

@@ -3,8 +3,8 @@
 import aeration { Basin, Config }
 import ./plant { typical }
 
-fn settings_message(config: Config, target: Int? = none) -> Text {
-  _ = Basin.new(config, target) catch error { return "{error}" }
+fn settings_message(config: Config, target: Int? = none, missed: Int = 0) -> Text {
+  _ = Basin.new(config, target, missed) catch error { return "{error}" }
   "accepted"
 }
 
@@ -27,6 +27,8 @@ test "a bad setting's message names that setting, and says what it must be" {
     == "hold_steps must be at least 0, and below fallback_steps"
   expect settings_message(typical, target: 999)
     == "the starting target must be from floor to ceiling"
+  expect settings_message(typical, missed: -1)
+    == "the starting count of missing readings must be at least 0"
 }
 
 test "a fallback that's too soon says how many steps it needs, and that many is enough" {

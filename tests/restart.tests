@@ -2,7 +2,9 @@ import aeration { Basin, Config }
 import ./plant { targets, typical }
 
 // What README.md says to do after a restart or a change of settings.
-fn restarted(basin: Basin, config: Config) -> Basin { Basin.new(config, target: basin.target) }
+fn restarted(basin: Basin, config: Config) -> Basin {
+  Basin.new(config, target: basin.target, missed: basin.missed)
+}
 
 test "a program that restarts in every period still falls back, and can raise its alarm" {
   var basin = Basin.new(typical, target: 1_000)
@@ -19,4 +21,20 @@ test "a change of settings doesn't give a dead probe a second hold" {
   expect targets(edit basin, [none; 4]) == [1_000, 1_000, 1_000, 1_400]
   basin = restarted(basin, Config { ..typical, high_ammonia: 4_000 })
   expect targets(edit basin, [none; 4]) == [1_800, 2_200, 2_500, 2_500]
+}
+
+test "a restart in the hold gets just the rest of it" {
+  var basin = Basin.new(typical, target: 1_000, missed: 2)
+  expect targets(edit basin, [none; 2]) == [1_000, 1_400]
+}
+
+test "if the count leaves too few steps, it's cut, and the target ramps at once" {
+  var basin = Basin.new(typical, target: 1_000, missed: each(5, 8, Int.max_value()))
+  expect basin.missed == 4
+  expect targets(edit basin, [none; 4]) == [1_400, 1_800, 2_200, 2_500]
+  expect basin.missed == 8
+}
+
+test "a negative count is refused" {
+  expect Basin.new(typical, missed: each(-1, Int.min_value())) fails :bad_starting_count
 }
