@@ -43,6 +43,20 @@ test "a reading that's off the top of the scale is an outage, even though that l
   expect targets(edit basin, [50_001; 6]) == [3_000, 3_000, 3_000, 2_600, 2_500, 2_500]
 }
 
+test "if the plausible range ends below high_ammonia, no load takes the target to the ceiling" {
+  var basin = Basin.new(Config { ..typical, max_plausible: 2_000 }, target: 1_000)
+  expect targets(edit basin, [2_000; 3]) == [1_400, 1_500, 1_500]
+  expect targets(edit basin, [5_000; 7]) == [1_500, 1_500, 1_500, 1_900, 2_300, 2_500, 2_500]
+}
+
+test "a probe that's stuck at 0 is believed, unless min_plausible rules that out" {
+  var trusting = Basin.new(typical), wary = Basin.new(Config { ..typical, min_plausible: 1 })
+  _ = targets(edit trusting, [0; 20])
+  _ = targets(edit wary, [0; 20])
+  expect (trusting.target, trusting.missed) == (1_000, 0)
+  expect (wary.target, wary.missed) == (2_500, 8)
+}
+
 test "a probe that works now and then never causes a fallback" {
   var basin = Basin.new(typical, target: 1_000)
   for _ in 0..5 {

@@ -38,3 +38,22 @@ test "if the count leaves too few steps, it's cut, and the target ramps at once"
 test "a negative count is refused" {
   expect Basin.new(typical, missed: each(-1, Int.min_value())) fails :bad_starting_count
 }
+
+test "a target that's outside the new range is refused, and the nearest one inside it is taken" {
+  at_floor = Basin.new(typical, target: 1_000)
+  at_ceiling = Basin.new(typical, target: 3_000)
+  narrower = Config { ..typical, floor: 1_800, ceiling: 2_500 }
+  expect restarted(at_floor, narrower) fails :bad_starting_target
+  expect restarted(at_ceiling, narrower) fails :bad_starting_target
+
+  nearest = each(1_800, 2_500)
+  expect Basin.new(narrower, target: nearest).target == nearest
+}
+
+test "a restart ends a trial, and can't start from below the floor" {
+  var basin = Basin.new(typical, target: 1_000)
+  basin.start_trial(500)
+  expect restarted(basin, typical).mode == :normal
+  expect basin.step(0) == 600
+  expect restarted(basin, typical) fails :bad_starting_target
+}
