@@ -18,6 +18,20 @@
    missing, so we do. But if a real shock load goes off the top of the scale, a target at the ceiling
    falls to the safe default while the load is at its worst. Until that's decided, set
    `max_plausible` above any real load, and raise an alarm on `missed`.
+6. **Should settings be refused if `max_plausible` is below `high_ammonia`?** We accept them, since a
+   probe may have a short scale. But no reading then calls for the ceiling, and a slip of units, such
+   as 50 for 50 mg/L, makes nearly every reading count as missing.
+7. **After a restart, which gives way if the old target is outside the range: the range or the ramp
+   limit?** That happens in a trial, and when the floor is raised or the ceiling lowered. We keep the
+   range, since starting below the floor would be an unmarked trial. So the caller has to jump to the
+   nearest target in it. The alternative is a marked call that ramps in from outside.
+8. **Should a probe that's stuck on a plausible value be believed?** The spec only has missing and
+   implausible readings, so it is. One that dies at 0 takes the target to the floor, or a trial's
+   floor, with no alarm, unless `min_plausible` is above 0. The alternative is to count a long run of
+   equal readings as missing.
+9. **May a basin be copied?** It may, so that a caller can try out readings. But a step on an
+   accidental copy is silently lost, and putting back an old copy makes the target jump. A
+   `unique type` would rule out both, and break any caller that copies one.
 
 ## Rules that must always hold
 1. Outside trial mode, my basin's target is between the floor and the ceiling.
@@ -35,4 +49,3 @@
 - Starting or ending a trial doesn't restart the count of missing readings.
 - Raising a running trial's floor above the target makes the target climb to it, as in question 3.
 - A new basin can't start with a negative count of missing readings.
-- A probe that's stuck on a plausible value is believed.

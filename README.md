@@ -85,9 +85,9 @@ These hold for every accepted configuration, and for any readings.
   settings.
 - A basin starts outside trial mode, and only `start_trial` starts a trial, changes its floor or
   resumes it. No step takes the target down below a trial's own floor.
-- A plausible reading moves the target as near to the line as the ramp limit allows, so a lasting
-  peak load takes it to the ceiling, in a trial too. From the same state, a run of higher plausible
-  readings never gives a lower target, at any step.
+- A plausible reading moves the target as near to the line as the ramp limit allows. So lasting
+  plausible readings of `high_ammonia` or more take it to the ceiling, in a trial too. From the same
+  state, a run of higher plausible readings never gives a lower target, at any step.
 - The first `hold_steps` missing or implausible readings in a row hold the target, unless it's
   climbing back to a floor. After `fallback_steps` of them it's the safe default, in a trial too.
 - If you pass `target` and `missed`, a restart outside a trial changes nothing. No restart then puts
@@ -101,15 +101,21 @@ These hold for every accepted configuration, and for any readings.
 
 The first three also bind code that's added to the package. A new function can't make or change a
 basin except through `new`, `step`, `start_trial` and `end_trial`, and an `edit self` method that's
-added to that list has to keep the same rules.
+added to that list has to keep the same rules. But a new function may call those four as any code
+may, so it could step twice, replace the basin or start a trial.
 
 ## Where the proofs stop
 - Any code can replace a basin with a new one or with an earlier copy. The ramp limit doesn't cover
   that jump, and the count of missing readings is then that basin's.
+- A step on a copy does nothing to the original. So if your function returns a `Basin`, as in
+  `plant.north().step(reading)`, the stored one never moves or falls back, and the compiler doesn't
+  warn you. Step the stored one, as in `plant.north.step(reading)`.
 - They count steps and not time, so it's up to you to call `step` just once in each period.
 - They're about the target, and not the oxygen in the water or whether a plausible reading is true.
+- A reading above `max_plausible` is missing even if it's true, so set that above any real load. If
+  it's below `high_ammonia`, the settings are accepted, but the top of the line is never reached.
 - A change to this package could still forge a basin on purpose, by editing seal.stet or by making a
-  seal in a constant, which the compiler's check doesn't see.
+  seal in a constant, which the compiler's check doesn't see. No ban would stop such a basin.
 
 ## What's only tested
 - That a plant's ban stops the build, that another package needs a grant to start a trial, and that

@@ -34,7 +34,8 @@ pub fn a_heavier_load_never_falls_behind(basin: Basin, loads: [(Int, Int)]) -> B
   true
 }
 
-// No trial, and nothing that went before, can keep a heavily loaded basin short of air.
+// No trial, and nothing that went before, can keep a heavily loaded basin short of air, as long as
+// its readings are plausible.
 pub fn a_peak_load_reaches_the_ceiling(edit basin: Basin, readings: [Int]) {
   require every ammonia in readings {
     ammonia >= basin.config.high_ammonia and not is_unusable(basin.config, ammonia)
