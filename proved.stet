@@ -44,12 +44,7 @@ pub fn a_peak_load_reaches_the_ceiling(edit basin: Basin, readings: [Int]) {
   claim basin.target
     == min(basin.config.ceiling, old basin.target + readings.size * basin.config.ramp_limit)
 
-  for at, ammonia in readings {
-    invariant basin.target
-      == min(basin.config.ceiling, old basin.target + at * basin.config.ramp_limit)
-
-    _ = basin.step(ammonia)
-  }
+  for ammonia in readings { _ = basin.step(ammonia) }
 }
 
 pub fn a_short_outage_holds_the_target(edit basin: Basin, readings: [Int?]) {
