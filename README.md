@@ -91,7 +91,8 @@ These hold for every accepted configuration, and for any readings.
 - The first `hold_steps` missing or implausible readings in a row hold the target, unless it's
   climbing back to a floor. After `fallback_steps` of them it's the safe default, in a trial too.
 - If you pass `target` and `missed`, a restart outside a trial changes nothing. No restart then puts
-  off the fallback, and new settings only do if the ramp needs longer.
+  off the fallback. Under new settings, the count carries on towards the new `fallback_steps`, and
+  the safe default is only late if the ramp can't get there in time.
 - An ended trial returns to the floor as fast as the ramp limit allows, whatever the readings.
 - Settings and trials are refused exactly when they're out of range or leave the ramp too little
   time. The error names a fault that they really have, and any number in it is the least that would
@@ -110,7 +111,7 @@ may, so it could step twice, replace the basin or start a trial.
 - A step on a copy does nothing to the original. So if your function returns a `Basin`, as in
   `plant.north().step(reading)`, the stored one never moves or falls back, and the compiler doesn't
   warn you. Step the stored one, as in `plant.north.step(reading)`.
-- They count steps and not time, so it's up to you to call `step` just once in each period.
+- The proofs count steps and not time, so it's up to you to call `step` just once in each period.
 - They're about the target, and not the oxygen in the water or whether a plausible reading is true.
 - A reading above `max_plausible` is missing even if it's true, so set that above any real load. If
   it's below `high_ammonia`, the settings are accepted, but the top of the line is never reached.
