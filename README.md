@@ -42,6 +42,9 @@ with `stet build demo/main.stet -o tmp/demo`, and run `tmp/demo`.
 | `basin.target`, `.mode`, `.config`, `.active_floor()` | Say where the basin stands. |
 | `basin.missed` | Counts the missing readings in a row, up to `fallback_steps`. Use it to raise an alarm. |
 
+A probe that's stuck on a plausible reading is believed. So if yours can die at 0, set
+`min_plausible` above 0. Otherwise it takes the target to the floor, and `missed` stays at 0.
+
 ## Restarts and changes of settings
 Save `basin.target` and `basin.missed` after each step, and pass both to `Basin.new`. The target then
 ramps from where the blowers are, and an outage that's under way carries on. If you leave out
