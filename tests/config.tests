@@ -1,5 +1,5 @@
-import aeration { Config }
-import ./plant { typical }
+import aeration { Basin, Config }
+import ./plant { gentle, typical }
 
 test "settings at the edge of each range are accepted" {
   typical.validate()
@@ -24,4 +24,10 @@ test "the ramp must have time to reach the safe default from the floor and from 
   Config { ..config, fallback_steps: 7 }.validate()
   expect Config { ..config, fallback_steps: 6 }.validate() fails :fallback_too_soon(4)
   expect Config { ..config, ramp_limit: 319 }.validate() fails :fallback_too_soon(6)
+}
+
+test "a plausible range that ends below high_ammonia is refused" {
+  short = Config { ..gentle, max_plausible: each(3_999, 3_000, 50) }
+  expect short.validate() fails
+  expect Basin.new(short) fails
 }

@@ -14,6 +14,20 @@ pub const typical = Config {
   fallback_steps: 8,
 }
 
+// These ramp slowly, and the ramp needs 10 of the 21 steps after the hold. So there's time for a
+// trial of any depth.
+pub const gentle = Config {
+  floor: 1_500,
+  ceiling: 3_000,
+  ramp_limit: 100,
+  low_ammonia: 1_000,
+  high_ammonia: 4_000,
+  max_plausible: 50_000,
+  safe_default: 2_000,
+  hold_steps: 3,
+  fallback_steps: 24,
+}
+
 // Takes a step for each reading, and returns the targets.
 pub fn targets(edit basin: Basin, readings: [Int?]) -> List<Int> {
   readings.map(reading => basin.step(reading))
