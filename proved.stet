@@ -47,6 +47,14 @@ pub fn a_peak_load_reaches_the_ceiling(edit basin: Basin, readings: [Int]) {
   for ammonia in readings { _ = basin.step(ammonia) }
 }
 
+// No accepted settings put the ceiling out of reach, so the rule above is never an empty one.
+pub fn the_top_of_the_scale_calls_for_the_ceiling(edit basin: Basin) {
+  claim basin.missed == 0
+  claim basin.target == min(basin.config.ceiling, old basin.target + basin.config.ramp_limit)
+
+  _ = basin.step(basin.config.max_plausible)
+}
+
 pub fn a_short_outage_holds_the_target(edit basin: Basin, readings: [Int?]) {
   require every reading in readings { is_unusable(basin.config, reading) }
   require basin.missed == 0 and readings.size <= basin.config.hold_steps
