@@ -13,6 +13,7 @@ None.
 6. More ammonia never gets less oxygen, among plausible readings.
 7. Once I end a trial, the target returns to the floor as fast as the ramp limit allows.
 8. A refusal tells me what's really wrong.
+9. Under any accepted settings, some plausible reading calls for the ceiling.
 
 ## Other rules
 - An outage has two counts, so that it keeps both the ramp limit and the deadline. The target is held
@@ -23,6 +24,7 @@ None.
   works now and then never causes a fallback.
 - A reading above `max_plausible` is missing, even if the load is real and the fallback then lowers
   the target.
+- A short scale is only reported if the settings have no other fault.
 - A probe that's stuck on a plausible reading is believed.
 - An ended trial stays in trial mode, as `ending_trial`, until its target has climbed to the floor.
 - A missing reading doesn't hold a target that's climbing to a floor, whether the trial was ended or

@@ -42,6 +42,10 @@ with `stet build demo/main.stet -o tmp/demo`, and run `tmp/demo`.
 | `basin.target`, `.mode`, `.config`, `.active_floor()` | Say where the basin stands. |
 | `basin.missed` | Counts the missing readings in a row, up to `fallback_steps`. Use it to raise an alarm. |
 
+Settings are refused with `:scale_too_short` if `max_plausible` is below `high_ammonia`, since no
+reading would call for the ceiling. If your probe has a short scale, lower `high_ammonia` to the top
+of it.
+
 A probe that's stuck on a plausible reading is believed. So if yours can die at 0, set
 `min_plausible` above 0. Otherwise it takes the target to the floor, and `missed` stays at 0.
 
@@ -91,16 +95,17 @@ These hold for every accepted configuration, and for any readings.
 - A plausible reading moves the target as near to the line as the ramp limit allows. So lasting
   plausible readings of `high_ammonia` or more take it to the ceiling, in a trial too. From the same
   state, a run of higher plausible readings never gives a lower target, at any step.
+- Some plausible reading calls for the ceiling: one of `max_plausible` always does.
 - The first `hold_steps` missing or implausible readings in a row hold the target, unless it's
   climbing back to a floor. After `fallback_steps` of them it's the safe default, in a trial too.
 - If you pass `target` and `missed`, a restart outside a trial changes nothing. No restart then puts
   off the fallback. Under new settings, the count carries on towards the new `fallback_steps`, and
   the safe default is only late if the ramp can't get there in time.
 - An ended trial returns to the floor as fast as the ramp limit allows, whatever the readings.
-- Settings and trials are refused exactly when they're out of range or leave the ramp too little
-  time. The error names a fault that they really have, and any number in it is the least that would
-  do. If the settings leave no time for any trial, `:too_deep` holds the configured floor. A refused
-  trial changes nothing.
+- Settings and trials are refused exactly when they're out of range, leave the ramp too little time
+  or have a scale that stops short. The error names a fault that they really have, and any number in
+  it is the least that would do. If the settings leave no time for any trial, `:too_deep` holds the
+  configured floor. A refused trial changes nothing.
 - No call panics or overflows.
 
 The first three also bind code that's added to the package. A new function can't make or change a
@@ -116,8 +121,7 @@ may, so it could step twice, replace the basin or start a trial.
   warn you. Step the stored one, as in `plant.north.step(reading)`.
 - The proofs count steps and not time, so it's up to you to call `step` just once in each period.
 - They're about the target, and not the oxygen in the water or whether a plausible reading is true.
-- A reading above `max_plausible` is missing even if it's true, so set that above any real load. If
-  it's below `high_ammonia`, the settings are accepted, but the top of the line is never reached.
+- A reading above `max_plausible` is missing even if it's true, so set that above any real load.
 - A change to this package could still forge a basin on purpose, by editing seal.stet or by making a
   seal in a constant, which the compiler's check doesn't see. No ban would stop such a basin.
 
@@ -125,7 +129,7 @@ may, so it could step twice, replace the basin or start a trial.
 - That a plant's ban stops the build, that another package needs a grant to start a trial, and that
   a plant's code can't set a basin's mode, floor or target by hand (test/ban.sh). The compiler
   enforces these, and they aren't claims.
-- The wording of each refusal, and `==` on basins.
+- The wording of each refusal, that any other fault is named before a short scale, and `==` on basins.
 - The example above (test/readme.sh), and the demo.
 
 test/additions.sh adds functions that break the rules to a copy of the package, to show that each is

@@ -11,7 +11,7 @@ pub data Config {
   // high_ammonia.
   low_ammonia: Int,
   high_ammonia: Int,
-  // A reading outside this range counts as missing.
+  // A reading outside this range counts as missing. The range has to reach high_ammonia.
   min_plausible: Int = 0,
   max_plausible: Int,
   // The target is held for hold_steps missing readings in a row. It then ramps to safe_default,
@@ -32,6 +32,7 @@ pub type ConfigError =
   | bad_starting_count
   // Holds the number of steps that the ramp needs after the hold.
   | fallback_too_soon(Int)
+  | scale_too_short
 
 ConfigError is Shown {
   fn text(self) -> Text {
@@ -46,6 +47,7 @@ ConfigError is Shown {
       :bad_starting_count => "the starting count of missing readings must be at least 0"
       :fallback_too_soon(steps) =>
         "fallback_steps must be at least {steps} more than hold_steps, to ramp to safe_default"
+      :scale_too_short => "max_plausible can't be below high_ammonia"
     }
   }
 }
@@ -58,7 +60,7 @@ pub spec fn Config.reaches_default(self, target: Int, steps: Int) -> Bool {
 pub spec fn Config.is_valid(self) -> Bool {
   0 <= @floor <= @safe_default <= @ceiling
     and @ramp_limit > 0
-    and 0 <= @low_ammonia < @high_ammonia
+    and 0 <= @low_ammonia < @high_ammonia <= @max_plausible
     and @min_plausible <= @max_plausible
     and 0 <= @hold_steps < @fallback_steps
     and @reaches_default(@floor, @fallback_steps - @hold_steps)
@@ -85,6 +87,7 @@ pub spec fn Config.has_fault(self, error: ConfigError) -> Bool {
       and @reaches_default(@ceiling, steps)
       and not (@reaches_default(@floor, steps - 1) and @reaches_default(@ceiling, steps - 1))
       and @fallback_steps - @hold_steps < steps
+    :scale_too_short => @max_plausible < @high_ammonia
   }
 }
 
@@ -102,6 +105,9 @@ pub fn Config.validate(self) fails ConfigError {
   // Otherwise an outage would have to break either the ramp limit or the deadline.
   steps = max(@safe_default - @floor, @ceiling - @safe_default).ceil_div(@ramp_limit)
   if steps > @fallback_steps - @hold_steps { fail :fallback_too_soon(steps) }
+
+  // Otherwise no reading would call for the ceiling. Any other fault is named first.
+  if @max_plausible < @high_ammonia { fail :scale_too_short }
 }
 
 // The reading, unless it's missing or outside the plausible range.

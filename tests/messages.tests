@@ -21,6 +21,8 @@ test "a bad setting's message names that setting, and says what it must be" {
     == "low_ammonia must be at least 0, and below high_ammonia"
   expect settings_message(Config { ..typical, min_plausible: 50_001 })
     == "min_plausible can't be above max_plausible"
+  expect settings_message(Config { ..typical, max_plausible: 4_999 })
+    == "max_plausible can't be below high_ammonia"
   expect settings_message(Config { ..typical, safe_default: 999 })
     == "safe_default must be from floor to ceiling"
   expect settings_message(Config { ..typical, hold_steps: 8 })

@@ -43,10 +43,11 @@ test "a reading that's off the top of the scale is an outage, even though that l
   expect targets(edit basin, [50_001; 6]) == [3_000, 3_000, 3_000, 2_600, 2_500, 2_500]
 }
 
-test "if the plausible range ends below high_ammonia, no load takes the target to the ceiling" {
-  var basin = Basin.new(Config { ..typical, max_plausible: 2_000 }, target: 1_000)
-  expect targets(edit basin, [2_000; 3]) == [1_400, 1_500, 1_500]
-  expect targets(edit basin, [5_000; 7]) == [1_500, 1_500, 1_500, 1_900, 2_300, 2_500, 2_500]
+test "a probe with a short scale reaches the ceiling once high_ammonia is lowered to match" {
+  short = Config { ..typical, max_plausible: 2_000 }
+  expect Basin.new(short) fails :scale_too_short
+  var basin = Basin.new(Config { ..short, high_ammonia: 2_000 }, target: 1_000)
+  expect targets(edit basin, [2_000; 5]) == [1_400, 1_800, 2_200, 2_600, 3_000]
 }
 
 test "a probe that's stuck at 0 is believed, unless min_plausible rules that out" {
