@@ -3,7 +3,7 @@
 // This covers the modules that are imported too, so no claim can quietly become a tested one.
 must be proved
 
-import ./aeration { Basin, Config, ConfigError }
+import ./aeration { Basin, Config, ConfigError, TrialError }
 import ./pacing { demand_never_falls }
 
 pub fn more_ammonia_never_gets_less_oxygen(basin: Basin, less: Int, more: Int) -> Bool {
@@ -104,6 +104,14 @@ pub fn a_restart_outside_a_trial_loses_nothing(basin: Basin) -> Basin fails Conf
   claim succeeds and identical(result, basin)
 
   restarted(basin, basin.config)
+}
+
+pub fn a_restart_in_any_mode_loses_nothing(basin: Basin) -> Basin fails ConfigError | TrialError {
+  claim succeeds and identical(result, basin)
+
+  var restored = restarted(basin, basin.config)
+  if basin.mode is :trial(floor) { restored.start_trial(floor) }
+  restored
 }
 
 // The program restarts before every reading, and may have been in a trial at first.
