@@ -7,13 +7,15 @@ None.
 1. Outside trial mode, my basin's target is between the floor and the ceiling.
 2. No step moves the target by more than the ramp limit, in any mode, and nothing else moves it.
 3. A trial never takes the target above the ceiling.
-4. Only the marked call starts a trial, and my plant's code can ban that call.
+4. Only the marked call starts a trial, and my plant's code can ban that call. If it does, no restart
+   puts a basin in trial mode or below its floor.
 5. A missing or implausible reading holds the target at first, and after the configured number of
    them the target is the safe default. A restart that passes on the count doesn't put that off.
 6. More ammonia never gets less oxygen, among plausible readings.
 7. Once I end a trial, the target returns to the floor as fast as the ramp limit allows.
 8. A refusal tells me what's really wrong.
 9. Under any accepted settings, some plausible reading calls for the ceiling.
+10. Under the same settings, a restart changes nothing, in any mode.
 
 ## Other rules
 - An outage has two counts, so that it keeps both the ramp limit and the deadline. The target is held
@@ -32,6 +34,8 @@ None.
   to the hold.
 - A trial has no time limit, and an outage doesn't end it. It carries on when readings return.
 - Starting or ending a trial doesn't restart the count of missing readings.
-- A new basin can't start with a negative count of missing readings.
+- A new or restored basin can't start with a negative count of missing readings.
+- A refused restart names the first fault among the settings, the trial's floor, the target and the
+  count, in that order.
 - `Basin.new` refuses a target that new settings exclude.
 - A basin may be copied.

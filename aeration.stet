@@ -12,7 +12,13 @@ import ./seal { Seal }
 
 // No other function can make or change a basin, even in this file, except by calling these. So each
 // change is made by a method, and has to keep Basin's claims about every method.
-claim never uses Seal.of except [Basin.new, Basin.step, Basin.start_trial, Basin.end_trial]
+claim never uses Seal.of except [
+  Basin.new,
+  Basin.restore,
+  Basin.step,
+  Basin.start_trial,
+  Basin.end_trial,
+]
 
 pub type Config = config.Config
 pub type ConfigError = config.ConfigError
@@ -35,6 +41,22 @@ TrialError is Shown {
       :bad_trial_floor => "a trial's floor must be at least 0, and below the configured floor"
       :too_deep(lowest) =>
         "from below {lowest}, the target couldn't ramp to safe_default within fallback_steps"
+    }
+  }
+}
+
+// What Basin.restore can fail with, besides a ConfigError or a TrialError.
+pub type RestoreError =
+  // Holds the lowest target that would be accepted.
+  | bad_trial_target(Int)
+  | trial_not_started
+
+RestoreError is Shown {
+  fn text(self) -> Text {
+    match self {
+      :bad_trial_target(lowest) =>
+        "in trial mode, the saved target must be from {lowest} to ceiling"
+      :trial_not_started => "to bring back a trial, Basin.restore must be passed Basin.start_trial"
     }
   }
 }
@@ -76,7 +98,7 @@ Basin is Equal {
 
 // The first step ramps from `target`, or from the safe default if that's left out. After a restart
 // or a change of settings, pass the old basin's `target` and `missed`. Without `missed`, an outage
-// that's under way gets a second hold, and falls back late.
+// that's under way gets a second hold, and falls back late. For a trial, use `restore`.
 pub fn Basin.new(config: Config, target: Int? = none, missed: Int = 0) -> Basin fails ConfigError {
   spec start = target else config.safe_default
   claim succeeds == (config.is_valid() and config.floor <= start <= config.ceiling and missed >= 0)
@@ -84,13 +106,7 @@ pub fn Basin.new(config: Config, target: Int? = none, missed: Int = 0) -> Basin 
     result.config == config and result.target == start and result.mode is :normal
   }
 
-  // The count is kept, or as much of it as leaves the ramp time to reach the safe default.
-  claim if succeeds {
-    result.missed == missed
-      or (result.missed < missed
-        and not config.reaches_default(start, config.fallback_steps - result.missed - 1))
-  }
-
+  claim if succeeds { result.keeps_count(missed) }
   claim if fails error {
     if not config.is_valid() {
       config.has_fault(error)
@@ -104,12 +120,47 @@ pub fn Basin.new(config: Config, target: Int? = none, missed: Int = 0) -> Basin 
   config.validate()
   first = target else config.safe_default
   if not config.floor <= first <= config.ceiling { fail :bad_starting_target }
-  if missed < 0 { fail :bad_starting_count }
-
-  // New settings may leave the ramp too few steps. The hold is then over, and it starts at once.
-  ramp_steps = (first - config.safe_default).abs().ceil_div(config.ramp_limit)
-  count = min(missed, config.fallback_steps - ramp_steps)
+  count = config.carried_count(first, missed)
   Basin { config, target: first, missed: count, seal: Seal.of((config, first, Mode.normal, count)) }
+}
+
+// Brings back a basin in any mode, from its saved `target`, `missed` and `mode`. Pass
+// `Basin.start_trial` for `start_trial`, since bringing back a trial counts as starting one.
+//
+// The caller has to name that function, so that a plant's ban on it covers this too. If it were
+// named here, every plant would need to grant it, and one that bans it couldn't build.
+pub fn Basin.restore(
+  config: Config,
+  target: Int,
+  missed: Int,
+  mode: Mode,
+  start_trial: fn(edit Basin, Int) fails TrialError,
+) -> Basin fails ConfigError | TrialError | RestoreError {
+  claim if succeeds {
+    result.config == config and result.target == target and result.keeps_count(missed)
+  }
+
+  claim if succeeds {
+    result.mode == if mode is :ending_trial and target >= config.floor { :normal } else { mode }
+  }
+
+  if mode is :normal { return Basin.new(config, target, missed) }
+
+  var scratch = Basin.new(config)
+  if mode is :trial(floor) { check_trial_floor(config, floor) }
+  lowest = config.lowest_target()
+  if not lowest <= target <= config.ceiling { fail RestoreError.bad_trial_target(lowest) }
+  if mode is :ending_trial and target >= config.floor { return Basin.new(config, target, missed) }
+  count = config.carried_count(target, missed)
+
+  // Any function could have been passed, so it has to show that it can start a trial this deep.
+  depth = if mode is :trial(floor) { min(floor, target) } else { target }
+  start_trial(edit scratch, depth)
+  if scratch.config != config or scratch.mode != :trial(depth) {
+    fail RestoreError.trial_not_started
+  }
+
+  Basin { config, target, mode, missed: count, seal: Seal.of((config, target, mode, count)) }
 }
 
 // The floor that steps work to: a running trial's own, or else the configured one.
@@ -169,12 +220,7 @@ pub restricted fn Basin.start_trial(edit self, trial_floor: Int) fails TrialErro
   claim @mode == if succeeds { :trial(trial_floor) } else { old @mode }
   claim @config == old @config and @target == old @target and @missed == old @missed
 
-  if not 0 <= trial_floor < @config.floor { fail :bad_trial_floor }
-
-  // An outage in a trial has to reach the safe default on time too.
-  reach = i128(@config.fallback_steps - @config.hold_steps) * i128(@config.ramp_limit)
-  lowest = i128(@config.safe_default) - reach
-  if trial_floor < lowest { fail :too_deep(Int(lowest)) }
+  check_trial_floor(@config, trial_floor)
   @mode = :trial(trial_floor)
   @seal = Seal.of((@config, @target, @mode, @missed))
 }
@@ -187,6 +233,21 @@ pub fn Basin.end_trial(edit self) {
 
   @mode = if @target < @config.floor { :ending_trial } else { :normal }
   @seal = Seal.of((@config, @target, @mode, @missed))
+}
+
+fn check_trial_floor(config: Config, trial_floor: Int) fails TrialError {
+  proved require config.is_valid()
+
+  if not 0 <= trial_floor < config.floor { fail :bad_trial_floor }
+  lowest = config.lowest_target()
+  if trial_floor < lowest { fail :too_deep(lowest) }
+}
+
+// Whether the count is `missed`, or as much of it as leaves time to ramp to the safe default.
+spec fn Basin.keeps_count(self, missed: Int) -> Bool {
+  @missed == missed
+    or (@missed < missed
+      and not @config.reaches_default(@target, @config.fallback_steps - @missed - 1))
 }
 
 // Whether the target is as near to `aim` as one step from `previous` could bring it.

@@ -115,3 +115,22 @@ internal fn Config.plausible(self, reading: Int?) -> Int? {
   ammonia = try reading
   if @min_plausible <= ammonia <= @max_plausible { ammonia } else { none }
 }
+
+// The lowest target that any trial may have, since an outage in a trial has to reach the safe
+// default on time too.
+internal fn Config.lowest_target(self) -> Int {
+  proved require @is_valid()
+
+  reach = i128(@fallback_steps - @hold_steps) * i128(@ramp_limit)
+  Int(max(i128(@safe_default) - reach, 0))
+}
+
+// The count of missing readings that a basin at this target carries on with. New settings may leave
+// the ramp too few steps. The hold is then over, and it starts at once.
+internal fn Config.carried_count(self, target: Int, missed: Int) -> Int fails ConfigError {
+  proved require @is_valid() and target >= 0
+
+  if missed < 0 { fail :bad_starting_count }
+  ramp_steps = (target - @safe_default).abs().ceil_div(@ramp_limit)
+  min(missed, @fallback_steps - ramp_steps)
+}

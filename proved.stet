@@ -3,7 +3,7 @@
 // This covers the modules that are imported too, so no claim can quietly become a tested one.
 must be proved
 
-import ./aeration { Basin, Config, ConfigError, TrialError }
+import ./aeration { Basin, Config, ConfigError, RestoreError, TrialError }
 import ./pacing { demand_never_falls }
 
 pub fn more_ammonia_never_gets_less_oxygen(basin: Basin, less: Int, more: Int) -> Bool {
@@ -106,12 +106,11 @@ pub fn a_restart_outside_a_trial_loses_nothing(basin: Basin) -> Basin fails Conf
   restarted(basin, basin.config)
 }
 
-pub fn a_restart_in_any_mode_loses_nothing(basin: Basin) -> Basin fails ConfigError | TrialError {
+pub fn a_restart_in_any_mode_loses_nothing(basin: Basin) -> Basin
+    fails ConfigError | TrialError | RestoreError {
   claim succeeds and identical(result, basin)
 
-  var restored = restarted(basin, basin.config)
-  if basin.mode is :trial(floor) { restored.start_trial(floor) }
-  restored
+  Basin.restore(basin.config, basin.target, basin.missed, basin.mode, Basin.start_trial)
 }
 
 // The program restarts before every reading, and may have been in a trial at first.
@@ -149,7 +148,7 @@ pub fn new_settings_never_put_off_the_fallback(edit basin: Basin, config: Config
   }
 }
 
-// What README.md says to do after a restart or a change of settings.
+// What README.md tells a plant that runs no trials to do after a restart or a change of settings.
 fn restarted(basin: Basin, config: Config) -> Basin fails ConfigError {
   nearest = min(max(basin.target, config.floor), config.ceiling)
   Basin.new(config, target: nearest, missed: basin.missed)

@@ -1,6 +1,6 @@
 // What a plant's engineer reads when a call is refused. Each message comes from a real refusal.
 
-import aeration { Basin, Config }
+import aeration { Basin, Config, TrialError }
 import ./plant { typical }
 
 fn settings_message(config: Config, target: Int? = none, missed: Int = 0) -> Text {
@@ -11,6 +11,11 @@ fn settings_message(config: Config, target: Int? = none, missed: Int = 0) -> Tex
 fn trial_message(trial_floor: Int) -> Text {
   var basin = Basin.new(typical) catch error { return "{error}" }
   basin.start_trial(trial_floor) catch error { return "{error}" }
+  "accepted"
+}
+
+fn restore_message(target: Int, start_trial: fn(edit Basin, Int) fails TrialError) -> Text {
+  _ = Basin.restore(typical, target, 0, :trial(600), start_trial) catch error { return "{error}" }
   "accepted"
 }
 
@@ -46,4 +51,12 @@ test "a refused trial's message says which floors are allowed" {
   expect trial_message(499)
     == "from below 500, the target couldn't ramp to safe_default within fallback_steps"
   expect trial_message(500) == "accepted"
+}
+
+test "a refused restart's message says which targets are allowed, or what to pass" {
+  expect restore_message(each(499, 3_001), Basin.start_trial)
+    == "in trial mode, the saved target must be from 500 to ceiling"
+  expect restore_message(500, (_, _) => {})
+    == "to bring back a trial, Basin.restore must be passed Basin.start_trial"
+  expect restore_message(500, Basin.start_trial) == "accepted"
 }

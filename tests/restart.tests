@@ -1,7 +1,7 @@
 import aeration { Basin, Config }
 import ./plant { targets, typical }
 
-// What README.md says to do after a restart or a change of settings.
+// What README.md tells a plant that runs no trials to do after a restart or a change of settings.
 fn restarted(basin: Basin, config: Config) -> Basin {
   Basin.new(config, target: basin.target, missed: basin.missed)
 }
@@ -50,7 +50,7 @@ test "a target that's outside the new range is refused, and the nearest one insi
   expect Basin.new(narrower, target: nearest).target == nearest
 }
 
-test "a restart ends a trial, and can't start from below the floor" {
+test "a new basin isn't in a trial, and can't start from below the floor" {
   var basin = Basin.new(typical, target: 1_000)
   basin.start_trial(500)
   expect restarted(basin, typical).mode == :normal
