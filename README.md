@@ -34,7 +34,8 @@ with `stet build demo/main.stet -o tmp/demo`, and run `tmp/demo`.
 | Call | What it does |
 |-|-|
 | `Basin.new(config)` | Starts a basin at the safe default. |
-| `Basin.new(config, target: t, missed: n)` | Carries on from an earlier basin (see below). |
+| `Basin.new(config, target: t, missed: n)` | Carries on from an earlier basin, outside a trial (see below). |
+| `Basin.restore(config, target, missed, mode, Basin.start_trial)` | Carries on from an earlier basin, in any mode. |
 | `config.validate()` | Fails with a `ConfigError`, as `Basin.new` does, if a setting is out of range or the ramp couldn't reach the safe default on time. |
 | `basin.step(reading)` | Takes a reading or `none`, and returns the new target. |
 | `basin.start_trial(trial_floor)` | Starts a trial, or changes its floor. |
@@ -50,16 +51,68 @@ A probe that's stuck on a plausible reading is believed. So if yours can die at 
 `min_plausible` above 0. Otherwise it takes the target to the floor, and `missed` stays at 0.
 
 ## Restarts and changes of settings
-Save `basin.target` and `basin.missed` after each step, and pass both to `Basin.new`. The target then
-ramps from where the blowers are, and an outage that's under way carries on. If you leave out
-`missed`, a dead probe gets a second hold, and the safe default comes late.
+Save `basin.target`, `basin.missed` and `basin.mode` after each step, and whenever you start or end a
+trial. Pass them to `Basin.restore`, and under the same settings you get the same basin back.
 
-- It fails with `:bad_starting_target` if the target isn't between the floor and the ceiling, as can
-  happen in a trial, or when you raise the floor or lower the ceiling. Pass the nearest target that
-  is. The ramp limit doesn't cover that jump.
-- The new basin isn't in a trial. To carry on with one, call `start_trial` again.
-- If new settings leave too few steps to reach the safe default on time, the target ramps there at
-  the ramp limit, and `missed` is lowered to match the steps that are left.
+```stet
+import json { Json }
+import plant/aeration { Basin, Config, Mode }
+
+const config = Config {
+  floor: 1_500,
+  ceiling: 3_000,
+  ramp_limit: 100,
+  low_ammonia: 1_000,
+  high_ammonia: 4_000,
+  max_plausible: 50_000,
+  safe_default: 2_000,
+  hold_steps: 3,
+  fallback_steps: 24,
+}
+
+data Saved is Json { target: Int, missed: Int, mode: Mode }
+
+fn save(basin: Basin) -> Text {
+  json.encode(Saved { target: basin.target, missed: basin.missed, mode: basin.mode })
+}
+
+fn load(text: Str) -> Basin {
+  saved = json.decode<Saved>(text)
+  Basin.restore(config, saved.target, saved.missed, saved.mode, Basin.start_trial)
+}
+
+fn main() {
+  var before = Basin.new(config)
+  before.start_trial(400)
+  for _ in 0..16 { _ = before.step(500) }
+  text = save(before)  // Keep this where it outlasts the program, such as in a file.
+
+  var after = load(text)
+  Console.print("{after == before} {after.step(500)} {after.step(2_500)}")
+}
+```
+This prints `true 400 500`. Bringing back a running or an ending trial counts as starting one, which
+is why you pass `Basin.start_trial`. A ban on trials (see below) stops this program from building.
+
+**If your plant runs no trials,** save just `target` and `missed`, and restart with
+`Basin.new(config, target: t, missed: n)`, which builds under any ban. If you leave out `missed`, a
+dead probe gets a second hold, and the safe default comes late.
+
+Either way, the target ramps from where the blowers are, and an outage that's under way carries on.
+If new settings leave too few steps to reach the safe default on time, the target ramps there at the
+ramp limit, and `missed` is lowered to match the steps that are left. An ending trial whose target is
+at or above the floor comes back as normal. Besides bad settings, these are refused:
+
+| What was saved or passed | Error |
+|-|-|
+| A trial's floor that `start_trial` would refuse | The same `TrialError` |
+| In trial mode, a target that's negative, above the ceiling, or too low for an outage to ramp from it to the safe default on time | `RestoreError.bad_trial_target`, with the lowest that would do |
+| Outside trial mode, a target that isn't between the floor and the ceiling | `ConfigError.bad_starting_target` |
+| A negative count | `ConfigError.bad_starting_count` |
+| In place of `Basin.start_trial`, a function that doesn't start the trial | `RestoreError.trial_not_started` |
+
+If new settings exclude the saved target, as when you raise the floor or lower the ceiling, pass the
+nearest target that they allow. The ramp limit doesn't cover that jump.
 
 ## Low-oxygen trials
 `basin.start_trial(400)` lets targets run from 400 to the ceiling, and `start_trial(0)` removes the
