@@ -53,14 +53,26 @@ is_refused() {
   grep -q "^src/main.stet:11:.*error: $1" "$log" || { cat "$log"; exit 1; }
 }
 
+# Writes a statement that restarts at target 600 in the mode $1, and passes $2 to start a trial.
+restore() { echo "basin = aeration.Basin.restore(config, 600, 0, $1, ${2:-aeration.Basin.start_trial})"; }
+
+restarts_outside_a_trial() { prints 1300 "basin = aeration.Basin.new(config, target: 1_700, missed: 2)"; }
+
 bans_trials() {
   prints 1000 "basin.end_trial()"
+  restarts_outside_a_trial
   is_refused over-limits "basin.start_trial(500)"
+  is_refused over-limits "$(restore ':trial(500)')"
+  is_refused over-limits "$(restore :ending_trial)"
 }
 
 trial=plant/aeration.Basin.start_trial
 readme_block=$(sed -n '/^    limits/,/^$/s/^    //p' "$package/README.md")
 ban=$(echo "$readme_block" | tail -n 1 | sed 's/^ *//')
+
+# With no ban, bringing back a trial needs no grant.
+prints 500 "$(restore ':trial(500)')"
+prints 1000 "$(restore :ending_trial)"
 
 # README.md's line works in the starter's block, and its whole block in a project that has none.
 limit "$ban"
@@ -75,20 +87,35 @@ limit "only src/main may use $trial"
 prints 600 "basin.start_trial(500)"
 
 cat > src/trials.stet <<'MODULE'
-import plant/aeration { Basin }
+import plant/aeration { Basin, Config, Mode }
 
 pub fn start(edit basin: Basin) { basin.start_trial(500) }
+pub fn load(config: Config, mode: Mode) -> Basin { Basin.restore(config, 600, 0, mode, Basin.start_trial) }
 MODULE
 limit "only src/trials may use $trial"
 prints 600 "trials.start(edit basin)" "import ./trials"
 is_refused over-limits "basin.start_trial(500)" "import ./trials"
+prints 500 "basin = trials.load(config, :trial(500))" "import ./trials"
+prints 1000 "basin = trials.load(config, :ending_trial)" "import ./trials"
+is_refused over-limits "$(restore ':trial(500)')" "import ./trials"
+is_refused over-limits "$(restore :ending_trial)" "import ./trials"
 rm src/trials.stet
+restarts_outside_a_trial
 
 limit "$ban"
 is_refused private-field "basin.mode = :trial(500)"
 is_refused private-field "basin.config.floor = 500"
 is_refused private-field "basin.target = 500"
 is_refused private-field "basin = aeration.Basin { config, target: 500, mode: :trial(500), missed: 0 }"
+
+# A function of the plant's own doesn't get round the ban. One that starts no trial builds, but is
+# refused when it runs.
+is_refused over-limits "$(restore ':trial(500)' '(scratch, floor) => scratch.start_trial(floor)')"
+for mode in ':trial(500)' :ending_trial; do
+  build "$(restore "$mode" '(_, _) => {}')" || { cat "$log"; exit 1; }
+  if tmp/main > "$log" 2>&1; then echo "$mode came back under the ban"; exit 1; fi
+  grep -q "must be passed Basin.start_trial" "$log" || { cat "$log"; exit 1; }
+done
 
 # A vendor's package that starts a trial needs the plant's grant, and the ban outranks the grant.
 (
