@@ -124,7 +124,7 @@ After `end_trial()`, a target that's below the floor climbs back at the ramp lim
 still in trial mode, shown as `:ending_trial`, until it gets there.
 
 `start_trial` is marked as an opt-out. To ban trials, add the last line below to the `limits` block
-in your package.stet, and a program that calls it won't build:
+in your package.stet, and a program that calls it or passes it to `restore` won't build:
 
     limits src/main.stet
       nobody may use plant/aeration.Basin.start_trial
@@ -143,32 +143,40 @@ These hold for every accepted configuration, and for any readings.
 - In every mode, the target is between 0 and the ceiling, and no step moves it by more than the ramp
   limit. Only a step moves it or changes the count of missing readings, and nothing changes a basin's
   settings.
-- A basin starts outside trial mode, and only `start_trial` starts a trial, changes its floor or
+- A new basin is outside trial mode, and only `start_trial` starts a trial, changes its floor or
   resumes it. No step takes the target down below a trial's own floor.
+- `restore` only gives a basin that's in trial mode or below its floor if the function that it's
+  passed produces a trial at least that deep, under the same settings. It checks that on every call.
 - A plausible reading moves the target as near to the line as the ramp limit allows. So lasting
   plausible readings of `high_ammonia` or more take it to the ceiling, in a trial too. From the same
   state, a run of higher plausible readings never gives a lower target, at any step.
 - Some plausible reading calls for the ceiling: one of `max_plausible` always does.
 - The first `hold_steps` missing or implausible readings in a row hold the target, unless it's
   climbing back to a floor. After `fallback_steps` of them it's the safe default, in a trial too.
-- If you pass `target` and `missed`, a restart outside a trial changes nothing. No restart then puts
-  off the fallback. Under new settings, the count carries on towards the new `fallback_steps`, and
-  the safe default is only late if the ramp can't get there in time.
+- Under the same settings, `restore` gives back the very basin that was saved, in any mode. So does
+  `Basin.new` outside a trial, if you pass `target` and `missed`. No such restart puts off the
+  fallback. Under new settings, the count carries on towards the new `fallback_steps`, and the safe
+  default is only late if the ramp can't get there in time.
+- `restore` refuses just what the table above says, and names a fault that's really there. It refuses
+  a saved trial's floor exactly when `start_trial` would, with the same error.
 - An ended trial returns to the floor as fast as the ramp limit allows, whatever the readings.
 - Settings and trials are refused exactly when they're out of range, leave the ramp too little time
   or have a scale that stops short. The error names a fault that they really have, and any number in
   it is the least that would do. If the settings leave no time for any trial, `:too_deep` holds the
   configured floor. A refused trial changes nothing.
-- No call panics or overflows.
+- No call panics or overflows, unless a function of your own that you pass to `restore` does.
 
 The first three also bind code that's added to the package. A new function can't make or change a
-basin except through `new`, `step`, `start_trial` and `end_trial`, and an `edit self` method that's
-added to that list has to keep the same rules. But a new function may call those four as any code
-may, so it could step twice, replace the basin or start a trial.
+basin except through `new`, `restore`, `step`, `start_trial` and `end_trial`, and an `edit self` method
+that's added to that list has to keep the same rules. But a new function may call those five as any
+code may, so it could step twice, replace the basin or start a trial.
 
 ## Where the proofs stop
-- Any code can replace a basin with a new one or with an earlier copy. The ramp limit doesn't cover
-  that jump, and the count of missing readings is then that basin's.
+- Any code can replace a basin with a new one, a restored one or an earlier copy. The ramp limit
+  doesn't cover that jump, and the count of missing readings is then that basin's.
+- Saving is up to you, and `restore` can't tell whether what it's given is stale.
+- Under an `only` line, any module that's handed a basin in a trial can copy it. It can also show that
+  copy to `restore`, to get a trial that's no deeper under the same settings.
 - A step on a copy does nothing to the original. So if your function returns a `Basin`, as in
   `plant.north().step(reading)`, the stored one never moves or falls back, and the compiler doesn't
   warn you. Step the stored one, as in `plant.north.step(reading)`.
@@ -179,11 +187,12 @@ may, so it could step twice, replace the basin or start a trial.
   seal in a constant, which the compiler's check doesn't see. No ban would stop such a basin.
 
 ## What's only tested
-- That a plant's ban stops the build, that another package needs a grant to start a trial, and that
-  a plant's code can't set a basin's mode, floor or target by hand (test/ban.sh). The compiler
-  enforces these, and they aren't claims.
+- That a plant's ban stops the build of a program that starts or brings back a trial, and of no other,
+  that another package needs a grant to start a trial, and that a plant's code can't set a basin's
+  mode, floor or target by hand (test/ban.sh). The compiler enforces these, and they aren't claims.
 - The wording of each refusal, that any other fault is named before a short scale, and `==` on basins.
-- The example above (test/readme.sh), and the demo.
+- The examples above (test/readme.sh), and the demo.
 
 test/additions.sh adds functions that break the rules to a copy of the package, to show that each is
-refused. No rule relies on a check at run time, apart from the refusals of settings and trials.
+refused. No rule relies on a check at run time, apart from the refusals of settings, trials and
+restarts.

@@ -3,7 +3,7 @@
 // This covers the modules that are imported too, so no claim can quietly become a tested one.
 must be proved
 
-import ./aeration { Basin, Config, ConfigError, RestoreError, TrialError }
+import ./aeration { Basin, Config, ConfigError, Mode, RestoreError, TrialError }
 import ./pacing { demand_never_falls }
 
 pub fn more_ammonia_never_gets_less_oxygen(basin: Basin, less: Int, more: Int) -> Bool {
@@ -113,6 +113,91 @@ pub fn a_restart_in_any_mode_loses_nothing(basin: Basin) -> Basin
   Basin.restore(basin.config, basin.target, basin.missed, basin.mode, Basin.start_trial)
 }
 
+// Any function that's passed to `restore` can only fail or leave some basin, so this one stands for
+// them all, and the package's other claims are proved for it too. In a plant that bans trials, the
+// basin that it leaves can't be in one.
+pub fn a_restart_cant_get_round_a_ban(
+  config: Config,
+  target: Int,
+  missed: Int,
+  mode: Mode,
+  failure: TrialError?,
+  left: Basin,
+) -> Basin fails ConfigError | TrialError | RestoreError {
+  claim if succeeds and left.mode is :normal {
+    result.mode is :normal and result.target >= config.floor
+  }
+
+  // Nor can it go deeper than a trial that was really started, under these settings.
+  claim if succeeds and result.mode is not :normal {
+    left.config == config
+      and left.mode is :trial(floor)
+      and floor <= min(result.target, result.active_floor())
+  }
+
+  Basin.restore(config, target, missed, mode, (basin, _) => {
+    if failure is some(error) { fail error }
+    basin = left
+  })
+}
+
+pub fn a_restart_is_refused_just_for_a_real_fault(
+  config: Config,
+  target: Int,
+  missed: Int,
+  mode: Mode,
+) -> Basin fails ConfigError | TrialError | RestoreError {
+  spec is_good_floor = if mode is :trial(floor) { config.allows_trial(floor) } else { true }
+  spec is_good_target = config.floor <= target <= config.ceiling
+    or (mode is not :normal and config.allows_trial(target))
+  claim succeeds == (config.is_valid() and is_good_floor and is_good_target and missed >= 0)
+  claim if fails ConfigError(error) {
+    match error {
+      :bad_starting_target => mode is :normal and not is_good_target
+      :bad_starting_count => missed < 0
+      else => config.has_fault(error)
+    }
+  }
+
+  claim if fails RestoreError(error) {
+    error is :bad_trial_target(lowest)
+      and mode is not :normal
+      and not is_good_target
+      and (lowest == config.floor or config.allows_trial(lowest))
+      and every lower in 0..lowest { not config.allows_trial(lower) }
+  }
+
+  claim if fails TrialError(_) { not is_good_floor }
+
+  Basin.restore(config, target, missed, mode, Basin.start_trial)
+}
+
+pub fn a_saved_floor_is_refused_as_a_new_one_is(
+  basin: Basin,
+  floor: Int,
+  target: Int,
+  missed: Int,
+) -> Bool {
+  claim result
+
+  var started = copy basin
+  if_new: TrialError? = {
+    started.start_trial(floor)
+    none
+  } catch error {
+    error
+  }
+
+  if_saved: TrialError? = {
+    _ = Basin.restore(basin.config, target, missed, :trial(floor), Basin.start_trial)
+    none
+  } catch error {
+    if error is TrialError(reason) { reason } else { none }
+  }
+
+  if_saved == if_new
+}
+
 // The program restarts before every reading, and may have been in a trial at first.
 pub fn restarts_never_put_off_the_fallback(edit basin: Basin, readings: [Int?]) fails ConfigError {
   require every reading in readings { is_unusable(basin.config, reading) }
@@ -140,6 +225,25 @@ pub fn new_settings_never_put_off_the_fallback(edit basin: Basin, config: Config
   claim if succeeds and is_due and is_in_reach { basin.target == config.safe_default }
 
   basin = restarted(basin, config)
+  carried = basin.missed
+  for at, reading in readings {
+    invariant basin.config == config and basin.missed >= min(carried + at, config.fallback_steps)
+
+    _ = basin.step(reading)
+  }
+}
+
+pub fn new_settings_never_put_off_a_trials_fallback(
+  edit basin: Basin,
+  config: Config,
+  readings: [Int?],
+) fails ConfigError | TrialError | RestoreError {
+  require every reading in readings { is_unusable(config, reading) }
+  spec is_due = old basin.missed + readings.size >= config.fallback_steps
+  spec is_in_reach = config.reaches_default(old basin.target, readings.size)
+  claim if succeeds and is_due and is_in_reach { basin.target == config.safe_default }
+
+  basin = Basin.restore(config, basin.target, basin.missed, basin.mode, Basin.start_trial)
   carried = basin.missed
   for at, reading in readings {
     invariant basin.config == config and basin.missed >= min(carried + at, config.fallback_steps)
