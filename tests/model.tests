@@ -6,7 +6,7 @@ import aeration { Basin, Config }
 type Small = Int where 0 <= it <= 12
 type Few = Int where 0 <= it <= 3
 type Ammonia = Int where -2 <= it <= 30
-type Event = reading(Ammonia) | outage(Small) | start_trial(Small) | end_trial
+type Event = reading(Ammonia) | outage(Small) | start_trial(Small) | end_trial | restart
 
 // Each is a gap between two settings, so that every Gaps makes a valid Config.
 data Gaps {
@@ -91,6 +91,12 @@ test "a basin agrees with the model" (gaps: Gaps, events: List<Event>) {
       :end_trial => {
         basin.end_trial()
         model.floor = config.floor
+      }
+      // The model carries on as if nothing had happened.
+      :restart => {
+        saved = copy basin
+        basin = Basin.restore(config, saved.target, saved.missed, saved.mode, Basin.start_trial)
+        expect basin == saved
       }
     }
 
