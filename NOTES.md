@@ -7,8 +7,8 @@ None.
 1. Outside trial mode, my basin's target is between the floor and the ceiling.
 2. No step moves the target by more than the ramp limit, in any mode, and nothing else moves it.
 3. A trial never takes the target above the ceiling.
-4. Only the marked call starts a trial, and my plant's code can ban that call. If it does, no restart
-   puts a basin in trial mode or below its floor.
+4. Only the marked call starts a trial, and my plant's code can ban that call. If it does, no
+   restart puts a basin in trial mode or below its floor.
 5. A missing or implausible reading holds the target at first, and after the configured number of
    them the target is the safe default. A restart that passes on the count doesn't put that off.
 6. More ammonia never gets less oxygen, among plausible readings.
@@ -18,20 +18,20 @@ None.
 10. Under the same settings, a restart changes nothing, in any mode.
 
 ## Other rules
-- An outage has two counts, so that it keeps both the ramp limit and the deadline. The target is held
-  for `hold_steps` missing readings, then ramps, and is the safe default by reading number
+- An outage has two counts, so that it keeps both the ramp limit and the deadline. The target is
+  held for `hold_steps` missing readings, then ramps, and is the safe default by reading number
   `fallback_steps`, which is the spec's "configured number". Settings or a trial that leave the ramp
   too few steps are refused.
-- The missing readings have to be in a row. One plausible reading restarts the count, so a probe that
-  works now and then never causes a fallback.
+- The missing readings have to be in a row. One plausible reading restarts the count, so a probe
+  that works now and then never causes a fallback.
 - A reading above `max_plausible` is missing, even if the load is real and the fallback then lowers
   the target.
 - A short scale is only reported if the settings have no other fault.
 - A probe that's stuck on a plausible reading is believed.
 - An ended trial stays in trial mode, as `ending_trial`, until its target has climbed to the floor.
 - A missing reading doesn't hold a target that's climbing to a floor, whether the trial was ended or
-  its floor was raised. The target climbs to that floor, and is held there. This is the one exception
-  to the hold.
+  its floor was raised. The target climbs to that floor, and is held there. This is the one
+  exception to the hold.
 - A trial has no time limit, and an outage doesn't end it. It carries on when readings return.
 - Starting or ending a trial doesn't restart the count of missing readings.
 - A new or restored basin can't start with a negative count of missing readings.

@@ -28,8 +28,8 @@ fn main() {
   Console.print("{readings.map(reading => basin.step(reading))}")
 }
 ```
-This prints `[2400, 2800, 2800, 2800, 2400, 2000]`. For a longer example with a trial, build the demo
-with `stet build demo/main.stet -o tmp/demo`, and run `tmp/demo`.
+This prints `[2400, 2800, 2800, 2800, 2400, 2000]`. For a longer example with a trial, build the
+demo with `stet build demo/main.stet -o tmp/demo`, and run `tmp/demo`.
 
 | Call | What it does |
 |-|-|
@@ -51,8 +51,8 @@ A probe that's stuck on a plausible reading is believed. So if yours can die at 
 `min_plausible` above 0. Otherwise it takes the target to the floor, and `missed` stays at 0.
 
 ## Restarts and changes of settings
-Save `basin.target`, `basin.missed` and `basin.mode` after each step, and whenever you start or end a
-trial. Pass them to `Basin.restore`, and under the same settings you get the same basin back.
+Save `basin.target`, `basin.missed` and `basin.mode` after each step, and whenever you start or end
+a trial. Pass them to `Basin.restore`, and under the same settings you get the same basin back.
 
 ```stet
 import json { Json }
@@ -100,8 +100,8 @@ dead probe gets a second hold, and the safe default comes late.
 
 Either way, the target ramps from where the blowers are, and an outage that's under way carries on.
 If new settings leave too few steps to reach the safe default on time, the target ramps there at the
-ramp limit, and `missed` is lowered to match the steps that are left. An ending trial whose target is
-at or above the floor comes back as normal. Besides bad settings, these are refused:
+ramp limit, and `missed` is lowered to match the steps that are left. An ending trial whose target
+is at or above the floor comes back as normal. Besides bad settings, these are refused:
 
 | What was saved or passed | Error |
 |-|-|
@@ -129,9 +129,9 @@ in your package.stet, and a program that calls it or passes it to `restore` won'
     limits src/main.stet
       nobody may use plant/aeration.Basin.start_trial
 
-A program can have only one block, and `stet new DIR tool` has already written one, so keep its other
-lines and don't add a second. If you have none, add both lines. The ban covers just the programs that
-its block does, so if your project has several, put it in each one's block.
+A program can have only one block, and `stet new DIR tool` has already written one, so keep its
+other lines and don't add a second. If you have none, add both lines. The ban covers just the
+programs that its block does, so if your project has several, put it in each one's block.
 
 `nobody may use other opt-outs` bans it too. To allow trials in one module, write
 `only src/trials may use plant/aeration.Basin.start_trial` instead. Another package can only start
@@ -141,8 +141,8 @@ a trial if you grant it that call, and either ban stops it even then.
 These hold for every accepted configuration, and for any readings.
 - Outside trial mode, the target is between the floor and the ceiling.
 - In every mode, the target is between 0 and the ceiling, and no step moves it by more than the ramp
-  limit. Only a step moves it or changes the count of missing readings, and nothing changes a basin's
-  settings.
+  limit. Only a step moves it or changes the count of missing readings, and nothing changes a
+  basin's settings.
 - A new basin is outside trial mode, and only `start_trial` starts a trial, changes its floor or
   resumes it. No step takes the target down below a trial's own floor.
 - `restore` only gives a basin that's in trial mode or below its floor if the function that it's
@@ -157,8 +157,8 @@ These hold for every accepted configuration, and for any readings.
   `Basin.new` outside a trial, if you pass `target` and `missed`. No such restart puts off the
   fallback. Under new settings, the count carries on towards the new `fallback_steps`, and the safe
   default is only late if the ramp can't get there in time.
-- `restore` refuses just what the table above says, and names a fault that's really there. It refuses
-  a saved trial's floor exactly when `start_trial` would, with the same error.
+- `restore` refuses just what the table above says, and names a fault that's really there. It
+  refuses a saved trial's floor exactly when `start_trial` would, with the same error.
 - An ended trial returns to the floor as fast as the ramp limit allows, whatever the readings.
 - Settings and trials are refused exactly when they're out of range, leave the ramp too little time
   or have a scale that stops short. The error names a fault that they really have, and any number in
@@ -167,16 +167,20 @@ These hold for every accepted configuration, and for any readings.
 - No call panics or overflows, unless a function of your own that you pass to `restore` does.
 
 The first three also bind code that's added to the package. A new function can't make or change a
-basin except through `new`, `restore`, `step`, `start_trial` and `end_trial`, and an `edit self` method
-that's added to that list has to keep the same rules. But a new function may call those five as any
-code may, so it could step twice, replace the basin or start a trial.
+basin except through `new`, `restore`, `step`, `start_trial` and `end_trial`, and an `edit self`
+method that's added to that list has to keep the same rules. But a new function may call those five
+as any code may, so it could step twice, replace the basin or start a trial.
 
 ## Where the proofs stop
 - Any code can replace a basin with a new one, a restored one or an earlier copy. The ramp limit
   doesn't cover that jump, and the count of missing readings is then that basin's.
+- The prover says that some claims hold only for the closures that this package passes. One of
+  those, in proved.stet, may fail or leave any basin at all, so it stands for any that you could
+  pass.
 - Saving is up to you, and `restore` can't tell whether what it's given is stale.
-- Under an `only` line, any module that's handed a basin in a trial can copy it. It can also show that
-  copy to `restore`, to get a trial that's no deeper under the same settings.
+- Where trials are allowed at all, any module or package that's handed a basin in a trial can copy
+  it. It can also show that copy to `restore`, to get a trial that's no deeper under the same
+  settings.
 - A step on a copy does nothing to the original. So if your function returns a `Basin`, as in
   `plant.north().step(reading)`, the stored one never moves or falls back, and the compiler doesn't
   warn you. Step the stored one, as in `plant.north.step(reading)`.
@@ -187,10 +191,12 @@ code may, so it could step twice, replace the basin or start a trial.
   seal in a constant, which the compiler's check doesn't see. No ban would stop such a basin.
 
 ## What's only tested
-- That a plant's ban stops the build of a program that starts or brings back a trial, and of no other,
-  that another package needs a grant to start a trial, and that a plant's code can't set a basin's
-  mode, floor or target by hand (test/ban.sh). The compiler enforces these, and they aren't claims.
-- The wording of each refusal, that any other fault is named before a short scale, and `==` on basins.
+- That a plant's ban stops the build of a program that starts or brings back a trial, but not of one
+  that restarts by `Basin.new`, that another package needs a grant to start a trial, and that a
+  plant's code can't set a basin's mode, floor or target by hand (test/ban.sh). The compiler
+  enforces these, and they aren't claims.
+- The wording of each refusal, that any other fault is named before a short scale, and `==` on
+  basins.
 - The examples above (test/readme.sh), and the demo.
 
 test/additions.sh adds functions that break the rules to a copy of the package, to show that each is
