@@ -16,6 +16,7 @@ claim never uses Seal.of except [
   Basin.new,
   Basin.restore,
   Basin.step,
+  Basin.change_settings,
   Basin.start_trial,
   Basin.end_trial,
 ]
@@ -34,6 +35,7 @@ pub type TrialError =
   | bad_trial_floor
   // Holds the lowest trial floor that would be accepted, or the configured floor if none would be.
   | too_deep(Int)
+  | change_waiting
 
 TrialError is Shown {
   fn text(self) -> Text {
@@ -41,6 +43,7 @@ TrialError is Shown {
       :bad_trial_floor => "a trial's floor must be at least 0, and below the configured floor"
       :too_deep(lowest) =>
         "from below {lowest}, the target couldn't ramp to safe_default within fallback_steps"
+      :change_waiting => "a trial can't start or change its floor while a change of settings waits"
     }
   }
 }
@@ -63,27 +66,40 @@ RestoreError is Shown {
 
 // The controller for one basin. A plant keeps one for each.
 pub type Basin {
+  // The settings that are in force, and any that will be once the target is in their range.
   pub readonly config: Config,
+  pub readonly waiting: Config? = none,
   pub readonly target: Int,
   pub readonly mode: Mode = :normal,
-  // How many readings in a row were missing or implausible. It stops at fallback_steps.
+  // How many readings in a row were missing or implausible. It stops at fallback_steps, which is
+  // the waiting settings' if there are any.
   pub readonly missed: Int = 0,
-  seal: Seal<(Config, Int, Mode, Int)>,
+  seal: Seal<(Config, Config?, Int, Mode, Int)>,
 }
-  claim @seal.state == (@config, @target, @mode, @missed)
-  claim @config.is_valid() and 0 <= @missed <= @config.fallback_steps
+  claim @seal.state == (@config, @waiting, @target, @mode, @missed)
+  claim @config.is_valid() and 0 <= @missed <= (@waiting else @config).fallback_steps
   claim 0 <= @target <= @config.ceiling
   claim if @mode is :normal { @config.floor <= @target }
   claim if @mode is :ending_trial { @target < @config.floor }
   claim if @mode is :trial(floor) { @config.allows_trial(floor) }
   // However long an outage goes on, there's still time to ramp to the safe default.
-  claim @config.reaches_default(@target, @config.fallback_steps - max(@missed, @config.hold_steps))
-  // No call can make the blowers jump, or change the limits that they're held to.
-  claim every method {
-    @config == old @config and (@target - old @target).abs() <= @config.ramp_limit
+  claim if @waiting is none {
+    @config.reaches_default(@target, @config.fallback_steps - max(@missed, @config.hold_steps))
   }
+  // There would be again if the waiting change were canceled, and the count cut.
+  claim @config.reaches_default(@target, @config.fallback_steps - @config.hold_steps)
+  // A change only waits if it's acceptable, and can't take effect yet.
+  claim if @waiting is some(wanted) {
+    accepts_change(@config, wanted, @mode) and must_wait(@config, wanted, @target, @mode)
+  }
+  // No call can make the blowers jump.
+  claim every method { (@target - old @target).abs() <= old @config.ramp_limit }
   // Only a step moves the target or counts a reading, so the limits hold for each period.
-  claim every method except [step] { @target == old @target and @missed == old @missed }
+  claim every method except [step] { @target == old @target and @missed <= old @missed }
+  // Only a change, or a step that brings one into effect, alters the limits or cuts the count.
+  claim every method except [step, change_settings] {
+    @config == old @config and @waiting == old @waiting and @missed == old @missed
+  }
   // There's one way to start, deepen or resume a trial, so banning it is enough.
   claim every method except [start_trial] {
     @mode == old @mode or @mode is :normal or (@mode is :ending_trial and old @mode is :trial(_))
@@ -92,7 +108,8 @@ pub type Basin {
 // Code can't compare a seal, and it only repeats the other fields.
 Basin is Equal {
   fn equals(self, other: Self) -> Bool {
-    (@config, @target, @mode, @missed) == (other.config, other.target, other.mode, other.missed)
+    (@config, @waiting, @target, @mode, @missed)
+      == (other.config, other.waiting, other.target, other.mode, other.missed)
   }
 }
 
@@ -120,8 +137,8 @@ pub fn Basin.new(config: Config, target: Int? = none, missed: Int = 0) -> Basin 
   config.validate()
   first = target else config.safe_default
   if not config.floor <= first <= config.ceiling { fail :bad_starting_target }
-  count = config.carried_count(first, missed)
-  Basin { config, target: first, missed: count, seal: Seal.of((config, first, Mode.normal, count)) }
+  if missed < 0 { fail :bad_starting_count }
+  heading_for(config, config, first, :normal, missed)
 }
 
 // Brings back a basin in any mode, from its saved `target`, `missed` and `mode`. Pass
@@ -151,7 +168,7 @@ pub fn Basin.restore(
   lowest = config.lowest_target()
   if not lowest <= target <= config.ceiling { fail RestoreError.bad_trial_target(lowest) }
   if mode is :ending_trial and target >= config.floor { return Basin.new(config, target, missed) }
-  count = config.carried_count(target, missed)
+  if missed < 0 { fail ConfigError.bad_starting_count }
 
   // Any function could have been passed, so it has to show that it can start a trial this deep.
   depth = if mode is :trial(floor) { min(floor, target) } else { target }
@@ -160,55 +177,80 @@ pub fn Basin.restore(
     fail RestoreError.trial_not_started
   }
 
-  Basin { config, target, mode, missed: count, seal: Seal.of((config, target, mode, count)) }
+  heading_for(config, config, target, mode, missed)
 }
 
-// The floor that steps work to: a running trial's own, or else the configured one.
-pub fn Basin.active_floor(self) -> Int {
-  if @mode is :trial(floor) { floor } else { @config.floor }
-}
+// The floor that's in force: a running trial's own, or else the configured one.
+pub fn Basin.active_floor(self) -> Int { floor_under(@config, @mode) }
 
 // Takes this period's ammonia reading, or none if there wasn't one, and returns the new target.
 // Call it once in every period, since it counts steps and has no clock.
 pub fn Basin.step(edit self, reading: Int?) -> Int {
   spec previous = old @target
-  spec floor = if old @mode is :trial(trial_floor) { trial_floor } else { old @config.floor }
-  claim result == @target and @config == old @config
-  claim (result - previous).abs() <= @config.ramp_limit
-  claim result >= min(floor, previous + @config.ramp_limit)
-  claim @mode == if old @mode is :ending_trial and result >= floor { :normal } else { old @mode }
-  claim if reading is some(ammonia) and @config.min_plausible <= ammonia <= @config.max_plausible {
-    @missed == 0 and @has_ramped(previous, demand(@config, floor, ammonia))
+  spec limit = old @config.ramp_limit
+  spec latest = old @waiting else old @config
+  spec lowest = if old @mode is :trial(trial_floor) { trial_floor } else { latest.floor }
+  spec count = min(old @missed + 1, latest.fallback_steps)
+  claim result == @target and @has_taken(old @config, latest)
+  claim (result - previous).abs() <= limit
+  claim result >= min(lowest, previous + limit)
+  claim @mode
+    == if old @mode is :ending_trial and result >= @config.floor { :normal } else { old @mode }
+  claim if reading is some(ammonia) and latest.min_plausible <= ammonia <= latest.max_plausible {
+    @missed == 0 and @has_ramped(previous, demand(latest, lowest, ammonia), limit)
   } else {
-    @missed == min(old @missed + 1, @config.fallback_steps)
-      and if @missed <= @config.hold_steps {
-        @has_ramped(previous, max(previous, floor))
+    (if @config == old @config { @missed == count } else { @keeps_count(count) })
+      and if count <= latest.hold_steps {
+        @has_ramped(previous, min(max(previous, lowest), latest.ceiling), limit)
       } else {
-        @has_ramped(previous, @config.safe_default)
+        @has_ramped(previous, latest.safe_default, limit)
       }
   }
 
-  ammonia = @config.plausible(reading)
-  missed = if ammonia is none { min(@missed, @config.fallback_steps - 1) + 1 } else { 0 }
+  // A waiting change already says where to aim, though not yet how fast.
+  wanted = @waiting else @config
+  floor = floor_under(wanted, @mode)
+  ammonia = wanted.plausible(reading)
+  missed = if ammonia is none { min(@missed, wanted.fallback_steps - 1) + 1 } else { 0 }
   aim = match ammonia {
-    some(level) => demand(@config, @active_floor(), level)
-    // A dead probe mustn't keep the target below a floor that has come back.
-    none if missed <= @config.hold_steps => max(@target, @active_floor())
-    none => @config.safe_default
+    some(level) => demand(wanted, floor, level)
+    // A dead probe mustn't keep the target below a floor that has come back, or hold up a change.
+    none if missed <= wanted.hold_steps => @target.clamp(floor, wanted.ceiling)
+    none => wanted.safe_default
   }
 
   @missed = missed
   @target = ramp(@target, aim, @config.ramp_limit)
   if @mode is :ending_trial and @target >= @config.floor { @mode = :normal }
-  @seal = Seal.of((@config, @target, @mode, @missed))
+  @seal = Seal.of((@config, @waiting, @target, @mode, @missed))
+  if @waiting is not none { self = heading_for(@config, wanted, @target, @mode, @missed) }
   @target
+}
+
+// Asks for new settings, in place of any that are waiting. They take effect once the target is in
+// their range, and until then each step heads there at the old ramp limit. To cancel a waiting
+// change, ask for the settings that are in force.
+pub fn Basin.change_settings(edit self, wanted: Config) fails ConfigError | TrialError {
+  claim succeeds == accepts_change(old @config, wanted, old @mode)
+  claim if fails { identical(self, old self) }
+  claim if succeeds {
+    @has_taken(old @config, wanted) and @keeps_count(old @missed)
+  }
+
+  claim @mode
+    == if old @mode is :ending_trial and @target >= @config.floor { :normal } else { old @mode }
+
+  @config.check_change(wanted)
+  if @mode is :trial(floor) { check_trial_floor(wanted, floor) }
+  self = heading_for(@config, wanted, @target, @mode, @missed)
 }
 
 // Starts a low-oxygen trial, or changes the floor of one that's running. Until it's ended, targets
 // run from `trial_floor` to the ceiling, so a `trial_floor` of 0 removes the floor altogether.
 pub restricted fn Basin.start_trial(edit self, trial_floor: Int) fails TrialError {
   weakens "The basin's oxygen target may go below its configured floor."
-  claim succeeds == @config.allows_trial(trial_floor)
+  claim succeeds == (@config.allows_trial(trial_floor) and @waiting is none)
+  claim (fails :change_waiting) == (@config.allows_trial(trial_floor) and @waiting is not none)
   claim (fails :bad_trial_floor) == (trial_floor < 0 or trial_floor >= @config.floor)
 
   // The floor that's offered is the lowest that's accepted, unless there's no room for any trial.
@@ -221,8 +263,9 @@ pub restricted fn Basin.start_trial(edit self, trial_floor: Int) fails TrialErro
   claim @config == old @config and @target == old @target and @missed == old @missed
 
   check_trial_floor(@config, trial_floor)
+  if @waiting is not none { fail :change_waiting }
   @mode = :trial(trial_floor)
-  @seal = Seal.of((@config, @target, @mode, @missed))
+  @seal = Seal.of((@config, @waiting, @target, @mode, @missed))
 }
 
 // Ends the trial, if there is one. A target that's below the floor climbs back by the ramp limit in
@@ -232,7 +275,27 @@ pub fn Basin.end_trial(edit self) {
   claim @config == old @config and @target == old @target and @missed == old @missed
 
   @mode = if @target < @config.floor { :ending_trial } else { :normal }
-  @seal = Seal.of((@config, @target, @mode, @missed))
+  @seal = Seal.of((@config, @waiting, @target, @mode, @missed))
+}
+
+// The basin that has `config` in force and has been asked for `wanted`, which may be the same.
+fn heading_for(config: Config, wanted: Config, target: Int, mode: Mode, missed: Int) -> Basin {
+  is_in_range = floor_under(wanted, mode) <= target <= wanted.ceiling
+  if not is_in_range and wanted != config {
+    return sealed(config, wanted, target, mode, min(missed, wanted.fallback_steps))
+  }
+
+  next_mode = if is_in_range and mode is :ending_trial { Mode.normal } else { mode }
+  sealed(wanted, none, target, next_mode, wanted.carried_count(target, missed))
+}
+
+fn sealed(config: Config, waiting: Config?, target: Int, mode: Mode, missed: Int) -> Basin {
+  seal = Seal.of((config, waiting, target, mode, missed))
+  Basin { config, waiting, target, mode, missed, seal }
+}
+
+fn floor_under(config: Config, mode: Mode) -> Int {
+  if mode is :trial(floor) { floor } else { config.floor }
 }
 
 fn check_trial_floor(config: Config, trial_floor: Int) fails TrialError {
@@ -243,14 +306,37 @@ fn check_trial_floor(config: Config, trial_floor: Int) fails TrialError {
   if trial_floor < lowest { fail :too_deep(lowest) }
 }
 
-// Whether the count is `missed`, or as much of it as leaves time to ramp to the safe default.
+spec fn accepts_change(config: Config, wanted: Config, mode: Mode) -> Bool {
+  wanted.is_valid()
+    and config.shares_a_value(wanted)
+    and if mode is :trial(floor) { wanted.allows_trial(floor) } else { true }
+}
+
+// Whether `wanted` is a real change, and the target is outside its range.
+spec fn must_wait(config: Config, wanted: Config, target: Int, mode: Mode) -> Bool {
+  is_below = if mode is :trial(floor) { target < floor } else { target < wanted.floor }
+  wanted != config and (is_below or target > wanted.ceiling)
+}
+
+// Whether `wanted` is waiting behind `config` if it has to, and is in force otherwise.
+spec fn Basin.has_taken(self, config: Config, wanted: Config) -> Bool {
+  if must_wait(config, wanted, @target, @mode) {
+    @config == config and @waiting == wanted
+  } else {
+    @config == wanted and @waiting is none
+  }
+}
+
+// Whether the count is `missed`, or as much of it as leaves time to ramp to the safe default. While
+// a change waits, it's only cut to the new fallback_steps.
 spec fn Basin.keeps_count(self, missed: Int) -> Bool {
+  if @waiting is some(wanted) { return @missed == min(missed, wanted.fallback_steps) }
   @missed == missed
     or (@missed < missed
       and not @config.reaches_default(@target, @config.fallback_steps - @missed - 1))
 }
 
 // Whether the target is as near to `aim` as one step from `previous` could bring it.
-spec fn Basin.has_ramped(self, previous: Int, aim: Int) -> Bool {
-  @target == max(previous - @config.ramp_limit, min(aim, previous + @config.ramp_limit))
+spec fn Basin.has_ramped(self, previous: Int, aim: Int, limit: Int) -> Bool {
+  @target == max(previous - limit, min(aim, previous + limit))
 }

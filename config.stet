@@ -33,6 +33,7 @@ pub type ConfigError =
   // Holds the number of steps that the ramp needs after the hold.
   | fallback_too_soon(Int)
   | scale_too_short
+  | no_shared_value
 
 ConfigError is Shown {
   fn text(self) -> Text {
@@ -48,6 +49,8 @@ ConfigError is Shown {
       :fallback_too_soon(steps) =>
         "fallback_steps must be at least {steps} more than hold_steps, to ramp to safe_default"
       :scale_too_short => "max_plausible can't be below high_ammonia"
+      :no_shared_value =>
+        "the old and new spans from floor to ceiling share no value, so widen the span first"
     }
   }
 }
@@ -71,6 +74,11 @@ pub spec fn Config.allows_trial(self, trial_floor: Int) -> Bool {
   0 <= trial_floor < @floor and @reaches_default(trial_floor, @fallback_steps - @hold_steps)
 }
 
+// Whether some target is between the floor and the ceiling of both.
+pub spec fn Config.shares_a_value(self, other: Config) -> Bool {
+  max(@floor, other.floor) <= min(@ceiling, other.ceiling)
+}
+
 // Whether the error is true of these settings, so that it sends the user to one that's really
 // wrong.
 pub spec fn Config.has_fault(self, error: ConfigError) -> Bool {
@@ -81,7 +89,7 @@ pub spec fn Config.has_fault(self, error: ConfigError) -> Bool {
     :bad_plausible_range => @min_plausible > @max_plausible
     :bad_safe_default => @safe_default < @floor or @safe_default > @ceiling
     :bad_step_counts => @hold_steps < 0 or @hold_steps >= @fallback_steps
-    :bad_starting_target | :bad_starting_count => false
+    :bad_starting_target | :bad_starting_count | :no_shared_value => false
     // The number is the fewest steps that would do, and the settings give fewer.
     :fallback_too_soon(steps) => @reaches_default(@floor, steps)
       and @reaches_default(@ceiling, steps)
@@ -110,6 +118,12 @@ pub fn Config.validate(self) fails ConfigError {
   if @max_plausible < @high_ammonia { fail :scale_too_short }
 }
 
+// The spans have to meet, or the target would leave the old one before it reached the new.
+internal fn Config.check_change(self, wanted: Config) fails ConfigError {
+  wanted.validate()
+  if wanted.floor > @ceiling or wanted.ceiling < @floor { fail :no_shared_value }
+}
+
 // The reading, unless it's missing or outside the plausible range.
 internal fn Config.plausible(self, reading: Int?) -> Int? {
   ammonia = try reading
@@ -127,10 +141,9 @@ internal fn Config.lowest_target(self) -> Int {
 
 // The count of missing readings that a basin at this target carries on with. New settings may leave
 // the ramp too few steps. The hold is then over, and it starts at once.
-internal fn Config.carried_count(self, target: Int, missed: Int) -> Int fails ConfigError {
+internal fn Config.carried_count(self, target: Int, missed: Int) -> Int {
   proved require @is_valid() and target >= 0
 
-  if missed < 0 { fail :bad_starting_count }
   ramp_steps = (target - @safe_default).abs().ceil_div(@ramp_limit)
   min(missed, @fallback_steps - ramp_steps)
 }

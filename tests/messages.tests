@@ -53,6 +53,19 @@ test "a refused trial's message says which floors are allowed" {
   expect trial_message(500) == "accepted"
 }
 
+test "a change that's out of reach says what to do, and a trial says that it has to wait" {
+  var basin = Basin.new(typical, target: 3_000)
+  var messages = List<Text>()
+  far = Config { ..typical, floor: 3_001, ceiling: 4_000, safe_default: 3_500 }
+  basin.change_settings(far) catch error { messages.push("{error}") }
+  basin.change_settings(Config { ..typical, ceiling: 2_500 })
+  basin.start_trial(500) catch error { messages.push("{error}") }
+  expect messages == [
+    "the old and new spans from floor to ceiling share no value, so widen the span first",
+    "a trial can't start or change its floor while a change of settings waits",
+  ]
+}
+
 test "a refused restart's message says which targets are allowed, or what to pass" {
   expect restore_message(each(499, 3_001), Basin.start_trial)
     == "in trial mode, the saved target must be from 500 to ceiling"

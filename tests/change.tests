@@ -1,0 +1,215 @@
+// Changes of settings in a running basin.
+
+import aeration { Basin, Config }
+import ./plant { gentle, targets }
+
+const one_blower_out = Config { ..gentle, ceiling: 2_200 }
+const winter = Config { ..gentle, floor: 2_000, ceiling: 3_500, safe_default: 2_500 }
+
+// A basin under the gentle settings that has just been asked for others.
+fn asked(wanted: Config, target: Int, missed: Int = 0) -> Basin {
+  var basin = Basin.new(gentle, target, missed)
+  basin.change_settings(wanted)
+  expect basin.target == target
+  basin
+}
+
+fn in_a_trial(target: Int, floor: Int = 400) -> Basin {
+  Basin.restore(gentle, target, 0, :trial(floor), Basin.start_trial)
+}
+
+// Gives the same reading until the waiting change takes effect, and returns the targets.
+fn wait_out(edit basin: Basin, reading: Int?) -> List<Int> {
+  before = copy basin
+  expect before.waiting is not none
+  var seen = List<Int>()
+  while basin.waiting is not none {
+    expect (basin.config, basin.waiting) == (before.config, before.waiting)
+    seen.push(basin.step(reading))
+  }
+
+  expect before.waiting == basin.config
+  seen
+}
+
+// Each hundred from `first` to `last`, up or down.
+fn hundreds(first: Int, last: Int) -> List<Int> {
+  List.filled_by((last - first).abs() / 100 + 1, at => first + 100 * at * (last - first).sign())
+}
+
+test "a lower ceiling waits while the target ramps down to it" {
+  var basin = asked(one_blower_out, 3_000)
+  expect basin.config == gentle and basin.waiting == one_blower_out
+  expect wait_out(edit basin, 5_000) == hundreds(2_900, 2_200)
+  expect basin.step(5_000) == 2_200
+}
+
+test "a hold doesn't hold up a change, and the outage carries on" {
+  var basin = asked(one_blower_out, 3_000)
+  expect wait_out(edit basin, none) == hundreds(2_900, 2_200)
+  expect targets(edit basin, [none; 2]) == [2_100, 2_000]
+  expect basin.missed == 10
+}
+
+test "the old ramp limit holds until the change takes effect" {
+  var basin = asked(Config { ..winter, ramp_limit: 400 }, 1_500)
+  expect basin.active_floor() == 1_500
+  expect wait_out(edit basin, 500) == hundreds(1_600, 2_000)
+  expect basin.step(4_000) == 2_400
+}
+
+test "a reading may take the target into the new range, where a hold stops at its edge" {
+  var loaded = asked(winter, 1_950), blind = asked(winter, 1_950)
+  expect wait_out(edit loaded, 4_000) == [2_050]
+  expect wait_out(edit blind, none) == [2_000]
+}
+
+test "a change takes effect at once if the target is in its range" {
+  var basin = asked(winter, 2_000)
+  expect basin.config == winter and basin.waiting is none
+  expect basin.step(1_100) == 2_050
+}
+
+test "bad settings, and then a span that's out of reach, are refused and change nothing" {
+  var basin = Basin.new(gentle)
+  above = Config { ..gentle, floor: 3_001, ceiling: 4_000, safe_default: 3_500 }
+  below = Config { ..gentle, floor: 1_000, ceiling: 1_499, safe_default: 1_200 }
+  expect basin.change_settings(Config { ..gentle, ceiling: 1_900 }) fails :bad_safe_default
+  expect basin.change_settings(Config { ..above, max_plausible: 50 }) fails :scale_too_short
+  expect basin.change_settings(each(above, below)) fails :no_shared_value
+  expect basin == Basin.new(gentle)
+}
+
+test "one shared value is enough, and the last step may go past it" {
+  higher = Config { ..gentle, floor: 3_000, ceiling: 4_000, safe_default: 3_500 }
+  var basin = asked(higher, 2_000), near = asked(higher, 2_950)
+  expect wait_out(edit basin, 0) == hundreds(2_100, 3_000)
+  expect wait_out(edit near, 4_000) == [3_050]
+}
+
+test "new settings must allow a running trial's floor, which is checked last" {
+  var basin = in_a_trial(400)
+  expect basin.change_settings(Config { ..gentle, floor: 400 }) fails :bad_trial_floor
+  expect basin.change_settings(Config { ..gentle, fallback_steps: 15 }) fails :too_deep(800)
+  far = Config { ..gentle, floor: 300, ceiling: 1_000, safe_default: 500 }
+  expect basin.change_settings(far) fails :no_shared_value
+  expect basin == in_a_trial(400)
+}
+
+test "a running trial goes on under the new settings" {
+  var low = in_a_trial(400), high = in_a_trial(3_000)
+  low.change_settings(one_blower_out)
+  expect low.config == one_blower_out and low.waiting is none and low.mode == :trial(400)
+  expect targets(edit low, [500, 1_100]) == [400, 460]
+
+  high.change_settings(one_blower_out)
+  expect wait_out(edit high, 500) == hundreds(2_900, 2_200)
+  expect high.step(500) == 2_100 and high.mode == :trial(400)
+}
+
+test "a change waits for a target that's climbing to a trial's raised floor" {
+  var basin = in_a_trial(400, floor: 900)
+  basin.change_settings(gentle)
+  expect basin == in_a_trial(400, floor: 900)
+  basin.change_settings(winter)
+  expect wait_out(edit basin, each(500, none)) == hundreds(500, 900)
+  expect basin.mode == :trial(900)
+}
+
+test "an ending trial is over at the old floor, while the change still waits" {
+  var basin = in_a_trial(400)
+  basin.end_trial()
+  basin.change_settings(winter)
+  expect targets(edit basin, [500; 10]) == hundreds(500, 1_400) and basin.mode == :ending_trial
+  expect basin.step(500) == 1_500 and basin.mode == :normal
+  expect wait_out(edit basin, 500) == hundreds(1_600, 2_000)
+}
+
+test "an ending trial is over when a lower floor takes effect, but not if nothing changes" {
+  var basin = in_a_trial(400)
+  basin.end_trial()
+  basin.change_settings(gentle)
+  expect basin.waiting is none and basin.mode == :ending_trial
+
+  var later = copy basin
+  later.change_settings(Config { ..gentle, floor: 600 })
+  expect wait_out(edit later, 500) == [500, 600] and later.mode == :normal
+
+  basin.change_settings(Config { ..gentle, floor: 400 })
+  expect basin.config.floor == 400 and basin.waiting is none and basin.mode == :normal
+}
+
+test "a trial can be ended while a change waits, but not moved or resumed" {
+  var basin = in_a_trial(400, floor: 900)
+  basin.change_settings(winter)
+  expect basin.start_trial(each(400, 900)) fails :change_waiting
+  basin.end_trial()
+  expect basin.start_trial(400) fails :change_waiting
+  expect basin.mode == :ending_trial
+  expect wait_out(edit basin, 500) == hundreds(500, 2_000)
+}
+
+test "the count is cut when a change takes effect" {
+  var basin = Basin.new(gentle)
+  _ = targets(edit basin, [none; 24])
+  basin.change_settings(Config { ..winter, floor: 2_300 })
+  for at, count in [24, 24, 22, 23, 24, 24] {
+    expect basin.step(none) == min(2_100 + 100 * at, 2_500) and basin.missed == count
+    expect (basin.waiting is none) == (at >= 2)
+  }
+}
+
+test "asking for the settings in force cancels a change, and cuts the count" {
+  var basin = asked(Config { ..winter, floor: 2_300 }, 2_000, missed: 24)
+  expect targets(edit basin, [none; 2]) == [2_100, 2_200]
+  basin.change_settings(gentle)
+  expect basin.config == gentle and basin.waiting is none and basin.missed == 22
+  expect targets(edit basin, [none; 2]) == [2_100, 2_000]
+}
+
+test "while a change waits, the count stops at the new fallback_steps, and not the old" {
+  higher = Config { ..winter, floor: 2_500, ramp_limit: 1_000, hold_steps: 0 }
+  var later = asked(Config { ..higher, fallback_steps: 26 }, 2_000, missed: 24)
+  expect targets(edit later, [none; 3]) == hundreds(2_100, 2_300) and later.missed == 26
+
+  // Canceling doesn't bring back what was cut.
+  var sooner = asked(Config { ..higher, fallback_steps: 2 }, 2_000, missed: 24)
+  expect sooner.missed == 2
+  sooner.change_settings(gentle)
+  expect sooner.missed == 2
+}
+
+test "while a change waits, the new settings say what's plausible" {
+  var basin = asked(Config { ..one_blower_out, min_plausible: 100, max_plausible: 60_000 }, 3_000)
+  expect basin.step(50) == 2_900 and basin.missed == 1
+  expect basin.step(55_000) == 2_800 and basin.missed == 0
+}
+
+test "a waiting change holds up a trial, outlasts a refusal, and can be replaced" {
+  var basin = asked(one_blower_out, 3_000)
+  expect targets(edit basin, [5_000; 2]) == [2_900, 2_800]
+  before = copy basin
+  expect basin.start_trial(400) fails :change_waiting
+  expect basin.start_trial(1_500) fails :bad_trial_floor
+  expect basin.change_settings(Config { ..gentle, ceiling: 1_900 }) fails :bad_safe_default
+  expect basin == before and basin.waiting == one_blower_out
+
+  basin.change_settings(Config { ..gentle, ceiling: 2_600 })
+  expect wait_out(edit basin, 5_000) == [2_700, 2_600] and basin.config.ceiling == 2_600
+  expect basin.start_trial(400) succeeds
+}
+
+test "another change is judged against the settings in force, and not the waiting ones" {
+  var basin = asked(winter, 1_500)
+  beyond = Config { ..gentle, floor: 3_200, ceiling: 4_000, safe_default: 3_500 }
+  expect basin.change_settings(beyond) fails :no_shared_value
+  lower = Config { ..gentle, ceiling: 1_800, safe_default: 1_600 }
+  basin.change_settings(lower)
+  expect basin.config == lower and basin.waiting is none
+}
+
+test "basins that differ in what's waiting aren't equal" {
+  basin = asked(one_blower_out, 3_000)
+  expect basin == asked(one_blower_out, 3_000)
+  expect basin != asked(each(gentle, Config { ..gentle, ceiling: 2_600 }), 3_000)
+}
