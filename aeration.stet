@@ -113,24 +113,35 @@ Basin is Equal {
   }
 }
 
-// The first step ramps from `target`, or from the safe default if that's left out. After a restart
-// or a change of settings, pass the old basin's `target` and `missed`. Without `missed`, an outage
-// that's under way gets a second hold, and falls back late. For a trial, use `restore`.
-pub fn Basin.new(config: Config, target: Int? = none, missed: Int = 0) -> Basin fails ConfigError {
+// The first step ramps from `target`, or from the safe default if that's left out. After a restart,
+// pass the old basin's `target`, `missed` and `waiting`. Without `missed`, an outage that's under
+// way gets a second hold, and falls back late. For a trial, use `restore`.
+pub fn Basin.new(
+  config: Config,
+  target: Int? = none,
+  missed: Int = 0,
+  waiting: Config? = none,
+) -> Basin fails ConfigError {
   spec start = target else config.safe_default
-  claim succeeds == (config.is_valid() and config.floor <= start <= config.ceiling and missed >= 0)
+  spec latest = waiting else config
+  spec is_good_start = config.is_valid() and config.floor <= start <= config.ceiling and missed >= 0
+  claim succeeds == (is_good_start and accepts_change(config, latest, :normal))
   claim if succeeds {
-    result.config == config and result.target == start and result.mode is :normal
+    result.has_taken(config, latest) and result.target == start and result.mode is :normal
   }
 
   claim if succeeds { result.keeps_count(missed) }
   claim if fails error {
     if not config.is_valid() {
       config.has_fault(error)
-    } else if config.floor <= start <= config.ceiling {
-      error is :bad_starting_count
-    } else {
+    } else if not config.floor <= start <= config.ceiling {
       error is :bad_starting_target
+    } else if missed < 0 {
+      error is :bad_starting_count
+    } else if not latest.is_valid() {
+      latest.has_fault(error)
+    } else {
+      error is :no_shared_value
     }
   }
 
@@ -138,10 +149,11 @@ pub fn Basin.new(config: Config, target: Int? = none, missed: Int = 0) -> Basin 
   first = target else config.safe_default
   if not config.floor <= first <= config.ceiling { fail :bad_starting_target }
   if missed < 0 { fail :bad_starting_count }
-  heading_for(config, config, first, :normal, missed)
+  if waiting is some(wanted) { config.check_successor(wanted) }
+  heading_for(config, waiting else config, first, :normal, missed)
 }
 
-// Brings back a basin in any mode, from its saved `target`, `missed` and `mode`. Pass
+// Brings back a basin in any mode, from its saved `target`, `missed`, `mode` and `waiting`. Pass
 // `Basin.start_trial` for `start_trial`, since bringing back a trial counts as starting one.
 //
 // The caller has to name that function, so that a plant's ban on it covers this too. If it were
@@ -152,22 +164,29 @@ pub fn Basin.restore(
   missed: Int,
   mode: Mode,
   start_trial: fn(edit Basin, Int) fails TrialError,
+  waiting: Config? = none,
 ) -> Basin fails ConfigError | TrialError | RestoreError {
   claim if succeeds {
-    result.config == config and result.target == target and result.keeps_count(missed)
+    result.has_taken(config, waiting else config)
+      and result.target == target
+      and result.keeps_count(missed)
   }
 
   claim if succeeds {
-    result.mode == if mode is :ending_trial and target >= config.floor { :normal } else { mode }
+    result.mode
+      == if mode is :ending_trial and target >= result.config.floor { :normal } else { mode }
   }
 
-  if mode is :normal { return Basin.new(config, target, missed) }
+  if mode is :normal { return Basin.new(config, target, missed, waiting) }
 
   var scratch = Basin.new(config)
   if mode is :trial(floor) { check_trial_floor(config, floor) }
   lowest = config.lowest_target()
   if not lowest <= target <= config.ceiling { fail RestoreError.bad_trial_target(lowest) }
-  if mode is :ending_trial and target >= config.floor { return Basin.new(config, target, missed) }
+  if mode is :ending_trial and target >= config.floor {
+    return Basin.new(config, target, missed, waiting)
+  }
+
   if missed < 0 { fail ConfigError.bad_starting_count }
 
   // Any function could have been passed, so it has to show that it can start a trial this deep.
@@ -177,7 +196,8 @@ pub fn Basin.restore(
     fail RestoreError.trial_not_started
   }
 
-  heading_for(config, config, target, mode, missed)
+  if waiting is some(wanted) { check_change(config, wanted, mode) }
+  heading_for(config, waiting else config, target, mode, missed)
 }
 
 // The floor that's in force: a running trial's own, or else the configured one.
@@ -240,8 +260,7 @@ pub fn Basin.change_settings(edit self, wanted: Config) fails ConfigError | Tria
   claim @mode
     == if old @mode is :ending_trial and @target >= @config.floor { :normal } else { old @mode }
 
-  @config.check_change(wanted)
-  if @mode is :trial(floor) { check_trial_floor(wanted, floor) }
+  check_change(@config, wanted, @mode)
   self = heading_for(@config, wanted, @target, @mode, @missed)
 }
 
@@ -296,6 +315,11 @@ fn sealed(config: Config, waiting: Config?, target: Int, mode: Mode, missed: Int
 
 fn floor_under(config: Config, mode: Mode) -> Int {
   if mode is :trial(floor) { floor } else { config.floor }
+}
+
+fn check_change(config: Config, wanted: Config, mode: Mode) fails ConfigError | TrialError {
+  config.check_successor(wanted)
+  if mode is :trial(floor) { check_trial_floor(wanted, floor) }
 }
 
 fn check_trial_floor(config: Config, trial_floor: Int) fails TrialError {

@@ -119,7 +119,7 @@ pub fn Config.validate(self) fails ConfigError {
 }
 
 // The spans have to meet, or the target would leave the old one before it reached the new.
-internal fn Config.check_change(self, wanted: Config) fails ConfigError {
+internal fn Config.check_successor(self, wanted: Config) fails ConfigError {
   wanted.validate()
   if wanted.floor > @ceiling or wanted.ceiling < @floor { fail :no_shared_value }
 }

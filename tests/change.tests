@@ -1,7 +1,7 @@
-// Changes of settings in a running basin.
+// Changes of settings in a running basin, and restarts while one waits.
 
-import aeration { Basin, Config }
-import ./plant { gentle, targets }
+import aeration { Basin, Config, Mode }
+import ./plant { gentle }
 
 const one_blower_out = Config { ..gentle, ceiling: 2_200 }
 const winter = Config { ..gentle, floor: 2_000, ceiling: 3_500, safe_default: 2_500 }
@@ -18,6 +18,24 @@ fn in_a_trial(target: Int, floor: Int = 400) -> Basin {
   Basin.restore(gentle, target, 0, :trial(floor), Basin.start_trial)
 }
 
+fn restored(mode: Mode, target: Int, missed: Int, waiting: Config) -> Basin {
+  Basin.restore(gentle, target, missed, mode, Basin.start_trial, waiting)
+}
+
+// Takes a step, and expects the very same of a basin that's restarted first.
+fn step(edit basin: Basin, reading: Int?) -> Int {
+  Basin { config, waiting, target, mode, missed, .. } = copy basin
+  var restarted = Basin.restore(config, target, missed, mode, Basin.start_trial, waiting)
+  expect restarted == basin
+  if mode is :normal { expect Basin.new(config, target, missed, waiting) == basin }
+  expect restarted.step(reading) == basin.step(reading) and restarted == basin
+  basin.target
+}
+
+fn targets(edit basin: Basin, readings: [Int?]) -> List<Int> {
+  readings.map(reading => step(edit basin, reading))
+}
+
 // Gives the same reading until the waiting change takes effect, and returns the targets.
 fn wait_out(edit basin: Basin, reading: Int?) -> List<Int> {
   before = copy basin
@@ -25,7 +43,7 @@ fn wait_out(edit basin: Basin, reading: Int?) -> List<Int> {
   var seen = List<Int>()
   while basin.waiting is not none {
     expect (basin.config, basin.waiting) == (before.config, before.waiting)
-    seen.push(basin.step(reading))
+    seen.push(step(edit basin, reading))
   }
 
   expect before.waiting == basin.config
@@ -41,7 +59,7 @@ test "a lower ceiling waits while the target ramps down to it" {
   var basin = asked(one_blower_out, 3_000)
   expect basin.config == gentle and basin.waiting == one_blower_out
   expect wait_out(edit basin, 5_000) == hundreds(2_900, 2_200)
-  expect basin.step(5_000) == 2_200
+  expect step(edit basin, 5_000) == 2_200
 }
 
 test "a hold doesn't hold up a change, and the outage carries on" {
@@ -55,7 +73,7 @@ test "the old ramp limit holds until the change takes effect" {
   var basin = asked(Config { ..winter, ramp_limit: 400 }, 1_500)
   expect basin.active_floor() == 1_500
   expect wait_out(edit basin, 500) == hundreds(1_600, 2_000)
-  expect basin.step(4_000) == 2_400
+  expect step(edit basin, 4_000) == 2_400
 }
 
 test "a reading may take the target into the new range, where a hold stops at its edge" {
@@ -67,7 +85,7 @@ test "a reading may take the target into the new range, where a hold stops at it
 test "a change takes effect at once if the target is in its range" {
   var basin = asked(winter, 2_000)
   expect basin.config == winter and basin.waiting is none
-  expect basin.step(1_100) == 2_050
+  expect step(edit basin, 1_100) == 2_050
 }
 
 test "bad settings, and then a span that's out of reach, are refused and change nothing" {
@@ -104,7 +122,7 @@ test "a running trial goes on under the new settings" {
 
   high.change_settings(one_blower_out)
   expect wait_out(edit high, 500) == hundreds(2_900, 2_200)
-  expect high.step(500) == 2_100 and high.mode == :trial(400)
+  expect step(edit high, 500) == 2_100 and high.mode == :trial(400)
 }
 
 test "a change waits for a target that's climbing to a trial's raised floor" {
@@ -121,7 +139,7 @@ test "an ending trial is over at the old floor, while the change still waits" {
   basin.end_trial()
   basin.change_settings(winter)
   expect targets(edit basin, [500; 10]) == hundreds(500, 1_400) and basin.mode == :ending_trial
-  expect basin.step(500) == 1_500 and basin.mode == :normal
+  expect step(edit basin, 500) == 1_500 and basin.mode == :normal
   expect wait_out(edit basin, 500) == hundreds(1_600, 2_000)
 }
 
@@ -154,7 +172,7 @@ test "the count is cut when a change takes effect" {
   _ = targets(edit basin, [none; 24])
   basin.change_settings(Config { ..winter, floor: 2_300 })
   for at, count in [24, 24, 22, 23, 24, 24] {
-    expect basin.step(none) == min(2_100 + 100 * at, 2_500) and basin.missed == count
+    expect step(edit basin, none) == min(2_100 + 100 * at, 2_500) and basin.missed == count
     expect (basin.waiting is none) == (at >= 2)
   }
 }
@@ -181,8 +199,8 @@ test "while a change waits, the count stops at the new fallback_steps, and not t
 
 test "while a change waits, the new settings say what's plausible" {
   var basin = asked(Config { ..one_blower_out, min_plausible: 100, max_plausible: 60_000 }, 3_000)
-  expect basin.step(50) == 2_900 and basin.missed == 1
-  expect basin.step(55_000) == 2_800 and basin.missed == 0
+  expect step(edit basin, 50) == 2_900 and basin.missed == 1
+  expect step(edit basin, 55_000) == 2_800 and basin.missed == 0
 }
 
 test "a waiting change holds up a trial, outlasts a refusal, and can be replaced" {
@@ -212,4 +230,43 @@ test "basins that differ in what's waiting aren't equal" {
   basin = asked(one_blower_out, 3_000)
   expect basin == asked(one_blower_out, 3_000)
   expect basin != asked(each(gentle, Config { ..gentle, ceiling: 2_600 }), 3_000)
+}
+
+test "a restart in a wait only cuts the count to the new fallback_steps" {
+  mode: Mode = each(:normal, :trial(400))
+  patient = Config { ..one_blower_out, fallback_steps: 40 }
+  expect restored(mode, 3_000, 30, patient).missed == 30
+  expect restored(mode, 3_000, Int.max_value(), patient).missed == 40
+}
+
+test "a restart in a wait is refused as the restart, and then the change, would be" {
+  bad = Config { ..gentle, ceiling: 1_900 }
+  far = Config { ..gentle, floor: 300, ceiling: 1_000, safe_default: 500 }
+  expect Basin.new(Config { ..gentle, ramp_limit: 0 }, waiting: bad) fails :bad_ramp_limit
+  expect restored(:normal, 3_200, -1, each(bad, winter)) fails :bad_starting_target
+  expect restored(:trial(1_500), 3_200, -1, bad) fails :bad_trial_floor
+  expect restored(:trial(400), 3_200, -1, bad) fails :bad_trial_target(0)
+
+  mode: Mode = each(:normal, :trial(400), :ending_trial)
+  target = if mode is :normal { 1_500 } else { each(400, 1_500) }
+  expect restored(mode, target, -1, bad) fails :bad_starting_count
+  expect restored(mode, target, 0, bad) fails :bad_safe_default
+  expect restored(mode, target, 0, far) fails :no_shared_value
+  expect restored(:trial(400), target, 0, Config { ..gentle, floor: 400 }) fails :bad_trial_floor
+  expect restored(:trial(400), target, 0, Config { ..gentle, fallback_steps: 15 }) fails :too_deep(
+    800
+  )
+}
+
+test "restored settings that needn't wait take effect, and only they cut the count" {
+  expect restored(:normal, 2_500, 24, winter) == Basin.new(winter, target: 2_500, missed: 24)
+  expect restored(:normal, 2_500, 24, gentle) == Basin.new(gentle, target: 2_500, missed: 19)
+  lower = Config { ..gentle, floor: 400 }
+  expect restored(:ending_trial, 400, 0, lower) == Basin.new(lower, target: 400)
+}
+
+test "waiting settings don't excuse a restart from starting its trial" {
+  mode: Mode = each(:trial(300), :ending_trial)
+  waiting = each(winter, Config { ..gentle, floor: 400 })
+  expect Basin.restore(gentle, 400, 0, mode, (_, _) => {}, waiting) fails :trial_not_started
 }
