@@ -270,3 +270,22 @@ test "waiting settings don't excuse a restart from starting its trial" {
   waiting = each(winter, Config { ..gentle, floor: 400 })
   expect Basin.restore(gentle, 400, 0, mode, (_, _) => {}, waiting) fails :trial_not_started
 }
+
+test "the largest settings and counts don't overflow in a wait" {
+  most = Int.max_value()
+  widest = Config {
+    ..gentle,
+    floor: 0,
+    ceiling: most,
+    ramp_limit: each(1, most),
+    high_ammonia: most,
+    max_plausible: most,
+    hold_steps: 0,
+    fallback_steps: most,
+  }
+
+  var basin = Basin.new(widest, target: 0, missed: most)
+  basin.change_settings(Config { ..widest, floor: most, safe_default: most })
+  expect step(edit basin, each(none, 0, most)) == widest.ramp_limit
+  expect (basin.waiting is none) == (widest.ramp_limit == most)
+}
