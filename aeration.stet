@@ -299,18 +299,24 @@ pub fn Basin.end_trial(edit self) {
 
 // The basin that has `config` in force and has been asked for `wanted`, which may be the same.
 fn heading_for(config: Config, wanted: Config, target: Int, mode: Mode, missed: Int) -> Basin {
+  proved require config.is_valid() and accepts_change(config, wanted, mode) and missed >= 0
+  proved require fits(config, target, mode)
+    or (wanted != config and not must_wait(config, wanted, target, mode))
+  claim result.keeps_count(missed)
+
   is_in_range = floor_under(wanted, mode) <= target <= wanted.ceiling
-  if not is_in_range and wanted != config {
-    return sealed(config, wanted, target, mode, min(missed, wanted.fallback_steps))
+  waits = not is_in_range and wanted != config
+  in_force = if waits { config } else { wanted }
+  waiting: Config? = if waits { wanted } else { none }
+  next_mode = if is_in_range and mode is :ending_trial { Mode.normal } else { mode }
+  count = if waits {
+    min(missed, wanted.fallback_steps)
+  } else {
+    wanted.carried_count(target, missed)
   }
 
-  next_mode = if is_in_range and mode is :ending_trial { Mode.normal } else { mode }
-  sealed(wanted, none, target, next_mode, wanted.carried_count(target, missed))
-}
-
-fn sealed(config: Config, waiting: Config?, target: Int, mode: Mode, missed: Int) -> Basin {
-  seal = Seal.of((config, waiting, target, mode, missed))
-  Basin { config, waiting, target, mode, missed, seal }
+  seal = Seal.of((in_force, waiting, target, next_mode, count))
+  Basin { config: in_force, waiting, target, mode: next_mode, missed: count, seal }
 }
 
 fn floor_under(config: Config, mode: Mode) -> Int {
@@ -328,6 +334,16 @@ fn check_trial_floor(config: Config, trial_floor: Int) fails TrialError {
   if not 0 <= trial_floor < config.floor { fail :bad_trial_floor }
   lowest = config.lowest_target()
   if trial_floor < lowest { fail :too_deep(lowest) }
+}
+
+// Whether a basin may have this target and mode while these settings are in force.
+spec fn fits(config: Config, target: Int, mode: Mode) -> Bool {
+  match mode {
+    :normal => config.floor <= target <= config.ceiling
+    :trial(floor) => config.allows_trial(floor)
+      and (config.floor <= target <= config.ceiling or config.allows_trial(target))
+    :ending_trial => config.allows_trial(target)
+  }
 }
 
 spec fn accepts_change(config: Config, wanted: Config, mode: Mode) -> Bool {

@@ -143,6 +143,8 @@ internal fn Config.lowest_target(self) -> Int {
 // the ramp too few steps. The hold is then over, and it starts at once.
 internal fn Config.carried_count(self, target: Int, missed: Int) -> Int {
   proved require @is_valid() and target >= 0
+  claim result <= missed and @reaches_default(target, @fallback_steps - result)
+  claim result == missed or not @reaches_default(target, @fallback_steps - result - 1)
 
   ramp_steps = (target - @safe_default).abs().ceil_div(@ramp_limit)
   min(missed, @fallback_steps - ramp_steps)

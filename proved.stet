@@ -7,27 +7,30 @@ import ./aeration { Basin, Config, ConfigError, Mode, RestoreError, TrialError }
 import ./pacing { demand_never_falls }
 
 pub fn more_ammonia_never_gets_less_oxygen(basin: Basin, less: Int, more: Int) -> Bool {
-  require basin.config.min_plausible <= less <= more <= basin.config.max_plausible
+  require latest(basin).min_plausible <= less <= more <= latest(basin).max_plausible
   claim result
 
   var cleaner = copy basin, dirtier = copy basin
-  proof demand_never_falls(basin.config, basin.active_floor(), less, more)
+  proof demand_never_falls(latest(basin), latest_floor(basin), less, more)
   cleaner.step(less) <= dirtier.step(more)
 }
 
 // Each pair is a reading for the cleaner basin, and one that's no lower for the dirtier.
 pub fn a_heavier_load_never_falls_behind(basin: Basin, loads: [(Int, Int)]) -> Bool {
   require every load in loads {
-    basin.config.min_plausible <= load.0 <= load.1 <= basin.config.max_plausible
+    latest(basin).min_plausible <= load.0 <= load.1 <= latest(basin).max_plausible
   }
 
   claim result
 
   var cleaner = copy basin, dirtier = copy basin
   for (less, more) in loads {
-    invariant cleaner.active_floor() == dirtier.active_floor() and cleaner.target <= dirtier.target
+    invariant latest(cleaner) == latest(basin) and latest(dirtier) == latest(basin)
+    invariant cleaner.config == dirtier.config and latest_floor(cleaner) == latest_floor(dirtier)
+    invariant cleaner.target <= dirtier.target
+    invariant if cleaner.waiting is not none { cleaner.target == dirtier.target }
 
-    proof demand_never_falls(basin.config, cleaner.active_floor(), less, more)
+    proof demand_never_falls(latest(basin), latest_floor(cleaner), less, more)
     if cleaner.step(less) > dirtier.step(more) { return false }
   }
 
@@ -37,6 +40,7 @@ pub fn a_heavier_load_never_falls_behind(basin: Basin, loads: [(Int, Int)]) -> B
 // No trial, and nothing that went before, can keep a heavily loaded basin short of air, as long as
 // its readings are plausible.
 pub fn a_peak_load_reaches_the_ceiling(edit basin: Basin, readings: [Int]) {
+  require basin.waiting is none
   require every ammonia in readings {
     ammonia >= basin.config.high_ammonia and not is_unusable(basin.config, ammonia)
   }
@@ -49,13 +53,16 @@ pub fn a_peak_load_reaches_the_ceiling(edit basin: Basin, readings: [Int]) {
 
 // No accepted settings put the ceiling out of reach, so the rule above is never an empty one.
 pub fn the_top_of_the_scale_calls_for_the_ceiling(edit basin: Basin) {
+  spec limit = old basin.config.ramp_limit
   claim basin.missed == 0
-  claim basin.target == min(basin.config.ceiling, old basin.target + basin.config.ramp_limit)
+  claim basin.target
+    == max(old basin.target - limit, min(latest(basin).ceiling, old basin.target + limit))
 
-  _ = basin.step(basin.config.max_plausible)
+  _ = basin.step(latest(basin).max_plausible)
 }
 
 pub fn a_short_outage_holds_the_target(edit basin: Basin, readings: [Int?]) {
+  require basin.waiting is none
   require every reading in readings { is_unusable(basin.config, reading) }
   require basin.missed == 0 and readings.size <= basin.config.hold_steps
   claim if old basin.target >= (old basin).active_floor() { basin.target == old basin.target }
@@ -72,12 +79,14 @@ pub fn a_short_outage_holds_the_target(edit basin: Basin, readings: [Int?]) {
 }
 
 pub fn an_outage_ends_at_the_safe_default(edit basin: Basin, readings: [Int?]) {
+  require basin.waiting is none
   require every reading in readings { is_unusable(basin.config, reading) }
   claim if readings.size >= basin.config.fallback_steps {
     basin.target == basin.config.safe_default
   }
 
   for at, reading in readings {
+    invariant basin.config == old basin.config and basin.waiting is none
     invariant basin.missed >= min(at, basin.config.fallback_steps)
 
     _ = basin.step(reading)
@@ -85,15 +94,17 @@ pub fn an_outage_ends_at_the_safe_default(edit basin: Basin, readings: [Int?]) {
 }
 
 pub fn an_ended_trial_returns_to_the_floor(edit basin: Basin, readings: [Int?]) {
-  claim if old basin.target + readings.size * basin.config.ramp_limit >= basin.config.floor {
+  spec first = old basin.config
+  claim if old basin.target + readings.size * first.ramp_limit >= first.floor {
     basin.mode is :normal and basin.target >= basin.config.floor
   }
 
   basin.end_trial()
   for at, reading in readings {
-    invariant basin.config == old basin.config and basin.mode is not :trial(_)
-    invariant basin.target
-      >= min(basin.config.floor, old basin.target + at * basin.config.ramp_limit)
+    invariant basin.mode is :normal
+      or (basin.mode is :ending_trial
+        and basin.config == first
+        and basin.target >= old basin.target + at * first.ramp_limit)
 
     _ = basin.step(reading)
   }
@@ -103,14 +114,16 @@ pub fn a_restart_outside_a_trial_loses_nothing(basin: Basin) -> Basin fails Conf
   require basin.mode is :normal
   claim succeeds and identical(result, basin)
 
-  restarted(basin, basin.config)
+  Basin.new(basin.config, basin.target, basin.missed, basin.waiting)
 }
 
 pub fn a_restart_in_any_mode_loses_nothing(basin: Basin) -> Basin
     fails ConfigError | TrialError | RestoreError {
   claim succeeds and identical(result, basin)
 
-  Basin.restore(basin.config, basin.target, basin.missed, basin.mode, Basin.start_trial)
+  Basin.restore(
+    basin.config, basin.target, basin.missed, basin.mode, Basin.start_trial, basin.waiting,
+  )
 }
 
 // Any function that's passed to `restore` can only fail or leave some basin, so this one stands for
@@ -121,11 +134,12 @@ pub fn a_restart_cant_get_round_a_ban(
   target: Int,
   missed: Int,
   mode: Mode,
+  waiting: Config?,
   failure: TrialError?,
   left: Basin,
 ) -> Basin fails ConfigError | TrialError | RestoreError {
   claim if succeeds and left.mode is :normal {
-    result.mode is :normal and result.target >= config.floor
+    result.mode is :normal and result.target >= result.config.floor
   }
 
   // Nor can it go deeper than a trial that was really started, under these settings.
@@ -138,7 +152,7 @@ pub fn a_restart_cant_get_round_a_ban(
   Basin.restore(config, target, missed, mode, (basin, _) => {
     if failure is some(error) { fail error }
     basin = left
-  })
+  }, waiting)
 }
 
 pub fn a_restart_is_refused_just_for_a_real_fault(
@@ -178,6 +192,7 @@ pub fn a_saved_floor_is_refused_as_a_new_one_is(
   target: Int,
   missed: Int,
 ) -> Bool {
+  require basin.waiting is none
   claim result
 
   var started = copy basin
@@ -200,6 +215,7 @@ pub fn a_saved_floor_is_refused_as_a_new_one_is(
 
 // The program restarts before every reading, and may have been in a trial at first.
 pub fn restarts_never_put_off_the_fallback(edit basin: Basin, readings: [Int?]) fails ConfigError {
+  require basin.waiting is none
   require every reading in readings { is_unusable(basin.config, reading) }
   claim succeeds
   claim if old basin.missed + readings.size >= basin.config.fallback_steps {
@@ -207,7 +223,7 @@ pub fn restarts_never_put_off_the_fallback(edit basin: Basin, readings: [Int?]) 
   }
 
   for at, reading in readings {
-    invariant basin.config == old basin.config
+    invariant basin.config == old basin.config and basin.waiting is none
     invariant basin.missed >= min(old basin.missed + at, basin.config.fallback_steps)
 
     basin = restarted(basin, basin.config)
@@ -252,10 +268,17 @@ pub fn new_settings_never_put_off_a_trials_fallback(
   }
 }
 
-// What README.md tells a plant that runs no trials to do after a restart or a change of settings.
+// What README.md tells a plant that runs no trials to do if it restarts under other settings.
 fn restarted(basin: Basin, config: Config) -> Basin fails ConfigError {
   nearest = min(max(basin.target, config.floor), config.ceiling)
   Basin.new(config, target: nearest, missed: basin.missed)
+}
+
+// The settings that were last accepted, which say where a step aims.
+fn latest(basin: Basin) -> Config { basin.waiting else basin.config }
+
+fn latest_floor(basin: Basin) -> Int {
+  if basin.mode is :trial(floor) { floor } else { latest(basin).floor }
 }
 
 fn is_unusable(config: Config, reading: Int?) -> Bool {

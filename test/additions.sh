@@ -30,7 +30,7 @@ is_another_route() { is_refused 'error: other-route: .*Seal.of' "$1"; }
 # Writes a method that runs the statement $1, and seals the result.
 method() {
   printf 'pub fn Basin.added(edit self) {\n  %s\n' "$1"
-  printf '  @seal = Seal.of((@config, @target, @mode, @missed))\n}'
+  printf '  @seal = Seal.of((@config, @waiting, @target, @mode, @missed))\n}'
 }
 
 is_accepted 'pub fn added(edit basin: Basin) { if basin.missed > 0 { basin.end_trial() } }'
@@ -55,7 +55,8 @@ is_unproved 'pub fn added(edit basin: Basin) { basin.config.min_plausible = Int.
 
 # A seal of its own doesn't help.
 is_another_route 'pub fn added(config: Config) -> Basin {
-  Basin { config, target: 0, mode: :trial(0), seal: Seal.of((config, 0, Mode.trial(0), 0)) }
+  waiting: Config? = none
+  Basin { config, target: 0, mode: :trial(0), seal: Seal.of((config, waiting, 0, Mode.trial(0), 0)) }
 }'
 
 # A new method's author would add it to those that may seal a basin. The other claims still bind it.
