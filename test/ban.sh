@@ -43,7 +43,7 @@ PROGRAM
 
 prints() {
   build "$2" "$3" || { cat "$log"; exit 1; }
-  printed=$(tmp/main)
+  printed=$(tmp/main | paste -sd ' ')
   [ "$printed" = "$1" ] || { echo "$2 printed $printed, not $1"; exit 1; }
 }
 
@@ -58,9 +58,38 @@ restore() { echo "basin = aeration.Basin.restore(config, 600, 0, $1, ${2:-aerati
 
 restarts_outside_a_trial() { prints 1300 "basin = aeration.Basin.new(config, target: 1_700, missed: 2)"; }
 
+# Lowers the ceiling at full load, with a restart before every step. The last step is build's own.
+changes_settings() {
+  prints "2900 2800 2700 2600 2500 2400 2300 2200 2200 2100" "gentle = aeration.Config {
+    floor: 1_500, ceiling: 3_000, ramp_limit: 100,
+    low_ammonia: 1_000, high_ammonia: 4_000, max_plausible: 50_000,
+    safe_default: 2_000, hold_steps: 3, fallback_steps: 24,
+  }
+  basin = aeration.Basin.new(gentle, target: 3_000)
+  basin.change_settings(aeration.Config { ..gentle, ceiling: 2_200 })
+  for _ in 0..9 {
+    saved = copy basin
+    basin = aeration.Basin.new(saved.config, saved.target, saved.missed, saved.waiting)
+    Console.print(if basin == saved { \"{basin.step(5_000)}\" } else { \"changed\" })
+  }"
+}
+
+# Writes a statement that restarts in the mode $1, with a change waiting for the target to climb.
+restore_waiting() {
+  restore "$1" "aeration.Basin.start_trial, waiting: aeration.Config { ..config, floor: 2_000 }"
+}
+
+bans_waiting_trials() {
+  for mode in ':trial(700)' :ending_trial; do
+    is_refused over-limits "$(restore_waiting "$mode")" "$1"
+  done
+}
+
 bans_trials() {
   prints 1000 "basin.end_trial()"
   restarts_outside_a_trial
+  changes_settings
+  bans_waiting_trials
   is_refused over-limits "basin.start_trial(500)"
   is_refused over-limits "$(restore ':trial(500)')"
   is_refused over-limits "$(restore :ending_trial)"
@@ -73,6 +102,8 @@ ban=$(echo "$readme_block" | tail -n 1 | sed 's/^ *//')
 # With no ban, bringing back a trial needs no grant.
 prints 500 "$(restore ':trial(500)')"
 prints 1000 "$(restore :ending_trial)"
+prints 700 "$(restore_waiting ':trial(700)')"
+prints 1000 "$(restore_waiting :ending_trial)"
 
 # README.md's line works in the starter's block, and its whole block in a project that has none.
 limit "$ban"
@@ -99,12 +130,15 @@ prints 500 "basin = trials.load(config, :trial(500))" "import ./trials"
 prints 1000 "basin = trials.load(config, :ending_trial)" "import ./trials"
 is_refused over-limits "$(restore ':trial(500)')" "import ./trials"
 is_refused over-limits "$(restore :ending_trial)" "import ./trials"
+bans_waiting_trials "import ./trials"
 rm src/trials.stet
 restarts_outside_a_trial
+changes_settings
 
 limit "$ban"
 is_refused private-field "basin.mode = :trial(500)"
 is_refused private-field "basin.config.floor = 500"
+is_refused private-field "basin.waiting = config"
 is_refused private-field "basin.target = 500"
 is_refused private-field "basin = aeration.Basin { config, target: 500, mode: :trial(500), missed: 0 }"
 
