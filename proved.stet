@@ -268,6 +268,126 @@ pub fn new_settings_never_put_off_a_trials_fallback(
   }
 }
 
+// No readings can hold a change up, or bring it in early.
+pub fn a_change_takes_the_fewest_steps(edit basin: Basin, readings: [Int?]) {
+  require basin.waiting is not none
+  spec first = old basin.config
+  spec wanted = latest(old basin)
+  spec distance = distance_to_range(old basin)
+  claim if readings.size * first.ramp_limit >= distance {
+    basin.config == wanted and basin.waiting is none
+  } else {
+    basin.config == first and basin.waiting == wanted
+  }
+
+  for at, reading in readings {
+    invariant if at * first.ramp_limit >= distance {
+      basin.config == wanted and basin.waiting is none
+    } else {
+      basin.config == first
+        and basin.waiting == wanted
+        and distance_to_range(basin) == distance - at * first.ramp_limit
+    }
+
+    _ = basin.step(reading)
+  }
+}
+
+// Missing readings from before the change still count, so only the ramp limits can make it late.
+// This returns the number of steps that had the old limit, which the rule above pins down.
+pub fn a_change_never_puts_off_the_fallback(
+  edit basin: Basin,
+  wanted: Config,
+  readings: [Int?],
+) -> Int fails ConfigError | TrialError {
+  require every reading in readings { is_unusable(wanted, reading) }
+  spec limit = old basin.config.ramp_limit
+  spec distance = (old basin.target - wanted.safe_default).abs()
+  spec is_due = old basin.missed + readings.size >= wanted.fallback_steps
+  claim if succeeds
+      and is_due
+      and distance <= result * limit + (readings.size - result) * wanted.ramp_limit {
+    basin.target == wanted.safe_default and basin.config == wanted
+  }
+
+  basin.change_settings(wanted)
+  var waited = 0
+  spec var reach = 0
+  for at, reading in readings {
+    invariant latest(basin) == wanted and 0 <= waited <= at
+    invariant reach == waited * limit + (at - waited) * wanted.ramp_limit
+    invariant if basin.waiting is not none {
+      basin.config.ramp_limit == limit
+        and basin.missed == min(old basin.missed + at, wanted.fallback_steps)
+        and (basin.target - wanted.safe_default).abs() == distance - reach
+    }
+
+    // Either nothing was cut from the count, or the ramp has run at full speed and still does.
+    invariant basin.missed >= min(old basin.missed + at, wanted.fallback_steps)
+      or (basin.missed >= wanted.hold_steps
+        and (basin.target - wanted.safe_default).abs() <= max(distance - reach, 0))
+
+    if basin.waiting is not none { waited += 1 }
+    spec reach += basin.config.ramp_limit
+    _ = basin.step(reading)
+  }
+
+  waited
+}
+
+pub fn a_change_is_refused_for_its_first_fault(basin: Basin, wanted: Config) -> Bool {
+  claim result
+
+  expected = refusal_of(() => {
+    var fresh = Basin.new(wanted)
+    if max(basin.config.floor, wanted.floor) > min(basin.config.ceiling, wanted.ceiling) {
+      fail ConfigError.no_shared_value
+    }
+
+    if basin.mode is :trial(floor) { fresh.start_trial(floor) }
+  })
+
+  var asked = copy basin
+  refusal_of(() => asked.change_settings(wanted)) == expected
+}
+
+pub fn a_restart_in_a_wait_is_refused_as_its_two_parts_are(
+  config: Config,
+  target: Int,
+  missed: Int,
+  mode: Mode,
+  wanted: Config,
+) -> Bool {
+  claim result
+
+  expected = refusal_of(() => {
+    var basin = Basin.restore(config, target, missed, mode, Basin.start_trial)
+    basin.change_settings(wanted)
+  })
+
+  expected == refusal_of(() => {
+    _ = Basin.restore(config, target, missed, mode, Basin.start_trial, wanted)
+  })
+}
+
+type Refusal = settings(ConfigError) | trial(TrialError) | restart(RestoreError)
+
+fn refusal_of(calls: fn() fails ConfigError | TrialError | RestoreError) -> Refusal? {
+  calls() catch error {
+    return match error {
+      ConfigError(reason) => :settings(reason)
+      TrialError(reason) => :trial(reason)
+      RestoreError(reason) => :restart(reason)
+    }
+  }
+
+  none
+}
+
+spec fn distance_to_range(basin: Basin) -> Int {
+  max(latest_floor(basin) - basin.target, basin.target - latest(basin).ceiling)
+}
+
 // What README.md tells a plant that runs no trials to do if it restarts under other settings.
 fn restarted(basin: Basin, config: Config) -> Basin fails ConfigError {
   nearest = min(max(basin.target, config.floor), config.ceiling)
