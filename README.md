@@ -34,13 +34,15 @@ demo with `stet build demo/main.stet -o tmp/demo`, and run `tmp/demo`.
 | Call | What it does |
 |-|-|
 | `Basin.new(config)` | Starts a basin at the safe default. |
-| `Basin.new(config, target: t, missed: n)` | Carries on from an earlier basin, outside a trial (see below). |
-| `Basin.restore(config, target, missed, mode, Basin.start_trial)` | Carries on from an earlier basin, in any mode. |
+| `Basin.new(config, target: t, missed: n, waiting: w)` | Carries on from an earlier basin, outside a trial (see below). |
+| `Basin.restore(config, target, missed, mode, Basin.start_trial, waiting: w)` | Carries on from an earlier basin, in any mode. In both calls, `waiting` may be left out. |
 | `config.validate()` | Fails with a `ConfigError`, as `Basin.new` does, if a setting is out of range or the ramp couldn't reach the safe default on time. |
 | `basin.step(reading)` | Takes a reading or `none`, and returns the new target. |
+| `basin.change_settings(config)` | Asks for new settings, which the basin ramps to by itself. |
 | `basin.start_trial(trial_floor)` | Starts a trial, or changes its floor. |
 | `basin.end_trial()` | Ends the trial, if there is one. |
-| `basin.target`, `.mode`, `.config`, `.active_floor()` | Say where the basin stands. |
+| `basin.target`, `.mode`, `.config`, `.active_floor()` | Say where the basin stands, under the settings in force. |
+| `basin.waiting` | Holds the settings that are waiting to take effect, or `none`. |
 | `basin.missed` | Counts the missing readings in a row, up to `fallback_steps`. Use it to raise an alarm. |
 
 Settings are refused with `:scale_too_short` if `max_plausible` is below `high_ammonia`, since no
@@ -50,9 +52,10 @@ of it.
 A probe that's stuck on a plausible reading is believed. So if yours can die at 0, set
 `min_plausible` above 0. Otherwise it takes the target to the floor, and `missed` stays at 0.
 
-## Restarts and changes of settings
+## Restarts
 Save `basin.target`, `basin.missed` and `basin.mode` after each step, and whenever you start or end
 a trial. Pass them to `Basin.restore`, and under the same settings you get the same basin back.
+If you change settings, there's more to save (see the next section).
 
 ```stet
 import json { Json }
@@ -112,13 +115,88 @@ is at or above the floor comes back as normal. Besides bad settings, these are r
 | In place of `Basin.start_trial`, a function that doesn't start the trial | `RestoreError.trial_not_started` |
 
 If new settings exclude the saved target, as when you raise the floor or lower the ceiling, pass the
-nearest target that they allow. The ramp limit doesn't cover that jump.
+nearest target that they allow. The ramp limit doesn't cover that jump. To avoid it, restart under
+the old settings, and then change them.
+
+## Changing settings
+`basin.change_settings(new)` never moves the target. The *new range* runs from the new floor, or a
+running trial's own, to the new ceiling. The change takes effect as soon as the target is in that
+range, which is at once or at the end of a step. Until then it waits, in `basin.waiting`.
+
+Save `basin.config` and `basin.waiting` with the rest, after each step and each change, and pass
+both back when you restart. If you leave out `waiting`, the change is lost.
+
+```stet
+import json { Json }
+import plant/aeration { Basin, Config }
+
+const usual = Config {
+  floor: 1_500,
+  ceiling: 3_000,
+  ramp_limit: 100,
+  low_ammonia: 1_000,
+  high_ammonia: 4_000,
+  max_plausible: 50_000,
+  safe_default: 2_000,
+  hold_steps: 3,
+  fallback_steps: 24,
+}
+
+data Saved is Json { config: Config, waiting: Config?, target: Int, missed: Int }
+
+fn save(basin: Basin) -> Text {
+  Basin { config, waiting, target, missed, .. } = basin
+  json.encode(Saved { config, waiting, target, missed })
+}
+
+fn load(text: Str) -> Basin {
+  saved = json.decode<Saved>(text)
+  Basin.new(saved.config, target: saved.target, missed: saved.missed, waiting: saved.waiting)
+}
+
+fn main() {
+  var before = Basin.new(usual, target: 3_000)
+  before.change_settings(Config { ..usual, ceiling: 2_200 })  // A blower is out.
+  for _ in 0..5 { _ = before.step(5_000) }
+
+  var after = load(save(before))
+  is_same = after == before
+  ceiling = after.config.ceiling
+  targets = List.filled_by(4, _ => after.step(5_000))
+  Console.print("{is_same} {ceiling} {targets} {after.config.ceiling}")
+}
+```
+This prints `true 3000 [2400, 2300, 2200, 2200] 2200`. It builds under any ban on trials. If you run
+trials, save `mode` too, and pass `waiting` to `Basin.restore`. Either call refuses what the restart
+would, and then what the change would.
+
+A change is refused, and changes nothing, for the first of these:
+
+| What was asked | Error |
+|-|-|
+| Bad settings | The `ConfigError` that `Basin.new` gives |
+| A span, from floor to ceiling, that shares no value with the one in force | `ConfigError.no_shared_value` |
+| Settings that would refuse a running trial's floor | The `TrialError` that `start_trial` gives |
+
+If the spans share no value, **widen the span first:** ask for one that covers both, which may need
+more `fallback_steps`, and once it's in force, ask for the one that you want.
+
+While a change waits:
+- The old settings stay in force. Each step aims where the new ones say, but moves by at most the
+  old ramp limit. A hold aims for the nearest edge of the new range.
+- `missed` carries on, but is never above the new `fallback_steps`.
+- You can end a trial, and an ending one is over at the old floor. `start_trial` fails with
+  `:change_waiting`, unless the settings in force refuse its floor first.
+- Another accepted change replaces it. To cancel it, ask for `basin.config`, which never waits.
+
+When it takes effect or is canceled, `missed` is cut as at a restart. A running trial goes on under
+the new settings, and an ending one is over. Canceling leaves the mode alone.
 
 ## Low-oxygen trials
 `basin.start_trial(400)` lets targets run from 400 to the ceiling, and `start_trial(0)` removes the
 floor altogether. It fails with a `TrialError` if the trial's floor is negative, isn't below the
 configured one, or is so low that an outage couldn't ramp from it to the safe default on time. For a
-deeper trial, raise `fallback_steps`.
+deeper trial, raise `fallback_steps`. It also fails while a change of settings waits.
 
 After `end_trial()`, a target that's below the floor climbs back at the ramp limit. The basin is
 still in trial mode, shown as `:ending_trial`, until it gets there.
@@ -138,38 +216,51 @@ programs that its block does, so if your project has several, put it in each one
 a trial if you grant it that call, and either ban stops it even then.
 
 ## What's proved
-These hold for every accepted configuration, and for any readings.
+These hold for every accepted configuration, and for any readings. The floor, the ceiling and the
+ramp limit are those in force, and a step has the ramp limit that it began with.
 - Outside trial mode, the target is between the floor and the ceiling.
 - In every mode, the target is between 0 and the ceiling, and no step moves it by more than the ramp
-  limit. Only a step moves it or changes the count of missing readings, and nothing changes a
-  basin's settings.
+  limit. Only a step moves it or adds to the count of missing readings. Only `change_settings` and
+  `step` alter a basin's settings or lower that count.
 - A new basin is outside trial mode, and only `start_trial` starts a trial, changes its floor or
   resumes it. No step takes the target down below a trial's own floor.
 - `restore` only gives a basin that's in trial mode or below its floor if the function that it's
-  passed produces a trial at least that deep, under the same settings. It checks that on every call.
-- A plausible reading moves the target as near to the line as the ramp limit allows. So lasting
-  plausible readings of `high_ammonia` or more take it to the ceiling, in a trial too. From the same
-  state, a run of higher plausible readings never gives a lower target, at any step.
+  passed produces a trial at least that deep, under the `config` that it's passed. It checks that on
+  every call.
+- A plausible reading moves the target as near to the line as the ramp limit allows. So if no change
+  waits, lasting plausible readings of `high_ammonia` or more take it to the ceiling, in a trial
+  too. From the same state, a run of higher plausible readings never gives a lower target, at any
+  step. If a change waits, it gives the line and says what's plausible.
 - Some plausible reading calls for the ceiling: one of `max_plausible` always does.
-- The first `hold_steps` missing or implausible readings in a row hold the target, unless it's
-  climbing back to a floor. After `fallback_steps` of them it's the safe default, in a trial too.
-- Under the same settings, `restore` gives back the very basin that was saved, in any mode. So does
-  `Basin.new` outside a trial, if you pass `target` and `missed`. No such restart puts off the
-  fallback. Under new settings, the count carries on towards the new `fallback_steps`, and the safe
-  default is only late if the ramp can't get there in time.
-- `restore` refuses just what the table above says, and names a fault that's really there. It
-  refuses a saved trial's floor exactly when `start_trial` would, with the same error.
-- An ended trial returns to the floor as fast as the ramp limit allows, whatever the readings.
+- If no change waits, the first `hold_steps` missing or implausible readings in a row hold the
+  target, unless it's climbing back to a floor. After `fallback_steps` of them it's the safe
+  default, in a trial too.
+- A change is refused for just what its table says, in that order, and then changes nothing. An
+  accepted one takes effect as soon as the target is in the new range. Left alone, that's in the
+  fewest steps that the old ramp limit allows. No step brings in settings that weren't asked for.
+- After a change, the count carries on towards the new `fallback_steps`, and the new safe default is
+  only late if the ramp can't get there in time, at the old limit during the wait and the new one
+  after it. That goes by `missed` as it stood when you asked, which an earlier change may have cut.
+- Under the same settings, `restore` gives back the very basin that was saved, in any mode, and with
+  a change waiting if you pass `waiting`. So does `Basin.new` outside a trial, if you pass `target`,
+  `missed` and `waiting`. No such restart puts off the fallback. Under new settings, the count
+  carries on towards the new `fallback_steps`, and the safe default is only late if the ramp can't
+  get there in time.
+- `restore` refuses just what the table of restarts says, and names a fault that's really there. It
+  refuses a saved trial's floor exactly when `start_trial` would if no change waited, with the same
+  error. With `waiting`, it's refused just as the restart and then the change would be.
+- An ended trial returns to the floor as fast as the ramp limit allows, whatever the readings. If a
+  lower floor is waiting, it's over when it reaches that one.
 - Settings and trials are refused exactly when they're out of range, leave the ramp too little time
-  or have a scale that stops short. The error names a fault that they really have, and any number in
-  it is the least that would do. If the settings leave no time for any trial, `:too_deep` holds the
-  configured floor. A refused trial changes nothing.
+  or have a scale that stops short, or for a trial, when a change waits. The error names a fault
+  that they really have, and any number in it is the least that would do. If the settings leave no
+  time for any trial, `:too_deep` holds the configured floor. A refused trial changes nothing.
 - No call panics or overflows, unless a function of your own that you pass to `restore` does.
 
 The first three also bind code that's added to the package. A new function can't make or change a
-basin except through `new`, `restore`, `step`, `start_trial` and `end_trial`, and an `edit self`
-method that's added to that list has to keep the same rules. But a new function may call those five
-as any code may, so it could step twice, replace the basin or start a trial.
+basin except through `new`, `restore`, `step`, `change_settings`, `start_trial` and `end_trial`, and
+an `edit self` method that's added to that list has to keep the same rules. But a new function may
+call those six as any code may, so it could step twice, replace the basin or start a trial.
 
 ## Where the proofs stop
 - Any code can replace a basin with a new one, a restored one or an earlier copy. The ramp limit
@@ -179,8 +270,10 @@ as any code may, so it could step twice, replace the basin or start a trial.
   pass.
 - Saving is up to you, and `restore` can't tell whether what it's given is stale.
 - Where trials are allowed at all, any module or package that's handed a basin in a trial can copy
-  it. It can also show that copy to `restore`, to get a trial that's no deeper under the same
-  settings.
+  it, or change its settings. It can also show that copy to `restore`, to get a trial that's no
+  deeper under the same settings.
+- A ban on trials doesn't limit settings, so any code that may edit a basin can lower its floor by
+  `change_settings`, as it could by `Basin.new`.
 - A step on a copy does nothing to the original. So if your function returns a `Basin`, as in
   `plant.north().step(reading)`, the stored one never moves or falls back, and the compiler doesn't
   warn you. Step the stored one, as in `plant.north.step(reading)`.
@@ -192,13 +285,13 @@ as any code may, so it could step twice, replace the basin or start a trial.
 
 ## What's only tested
 - That a plant's ban stops the build of a program that starts or brings back a trial, but not of one
-  that restarts by `Basin.new`, that another package needs a grant to start a trial, and that a
-  plant's code can't set a basin's mode, floor or target by hand (test/ban.sh). The compiler
-  enforces these, and they aren't claims.
+  that changes settings or restarts by `Basin.new`, that another package needs a grant to start a
+  trial, and that a plant's code can't set a basin's mode, settings or target by hand (test/ban.sh).
+  The compiler enforces these, and they aren't claims.
 - The wording of each refusal, that any other fault is named before a short scale, and `==` on
   basins.
 - The examples above (test/readme.sh), and the demo.
 
 test/additions.sh adds functions that break the rules to a copy of the package, to show that each is
-refused. No rule relies on a check at run time, apart from the refusals of settings, trials and
-restarts.
+refused. No rule relies on a check at run time, apart from the refusals of settings, changes, trials
+and restarts.

@@ -1,7 +1,7 @@
 import aeration { Basin, Config }
 import ./plant { targets, typical }
 
-// What README.md tells a plant that runs no trials to do after a restart or a change of settings.
+// What README.md tells a plant that runs no trials to do after a restart.
 fn restarted(basin: Basin, config: Config) -> Basin {
   Basin.new(config, target: basin.target, missed: basin.missed)
 }
