@@ -228,22 +228,17 @@ pub fn Basin.step(edit self, reading: Int?) -> Int {
   }
 
   // A waiting change already says where to aim, though not yet how fast.
-  wanted = @waiting else @config
-  floor = floor_under(wanted, @mode)
-  ammonia = wanted.plausible(reading)
-  missed = if ammonia is none { min(@missed, wanted.fallback_steps - 1) + 1 } else { 0 }
-  aim = match ammonia {
-    some(level) => demand(wanted, floor, level)
-    // A dead probe mustn't keep the target below a floor that has come back, or hold up a change.
-    none if missed <= wanted.hold_steps => @target.clamp(floor, wanted.ceiling)
-    none => wanted.safe_default
+  (aim, missed) = if @waiting is some(wanted) {
+    @aim_under(wanted, reading)
+  } else {
+    @aim_under(@config, reading)
   }
 
   @missed = missed
   @target = ramp(@target, aim, @config.ramp_limit)
   if @mode is :ending_trial and @target >= @config.floor { @mode = :normal }
   @seal = Seal.of((@config, @waiting, @target, @mode, @missed))
-  if @waiting is not none { self = heading_for(@config, wanted, @target, @mode, @missed) }
+  if @waiting is some(wanted) { self = heading_for(@config, wanted, @target, @mode, @missed) }
   @target
 }
 
@@ -295,6 +290,19 @@ pub fn Basin.end_trial(edit self) {
 
   @mode = if @target < @config.floor { :ending_trial } else { :normal }
   @seal = Seal.of((@config, @waiting, @target, @mode, @missed))
+}
+
+// Where these settings send the next step, and the count of missing readings after it.
+fn Basin.aim_under(self, config: Config, reading: Int?) -> (Int, Int) {
+  proved require config == (@waiting else @config)
+
+  floor = floor_under(config, @mode)
+  if config.plausible(reading) is some(ammonia) { return (demand(config, floor, ammonia), 0) }
+  missed = min(@missed, config.fallback_steps - 1) + 1
+
+  // A dead probe mustn't keep the target below a floor that has come back, or hold up a change.
+  if missed <= config.hold_steps { return (@target.clamp(floor, config.ceiling), missed) }
+  (config.safe_default, missed)
 }
 
 // The basin that has `config` in force and has been asked for `wanted`, which may be the same.
