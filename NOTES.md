@@ -1,11 +1,11 @@
 # Notes
 
 ## Open questions about the spec
-1. Should an outage's length be remembered beyond the count? A change cuts the count, and the cut
-   outlasts it. Say that a probe has been dead for 24 readings, and I ask for settings with 2
-   fallback steps, which wait. If I cancel them, the count is still 2, so what's left of the hold
-   comes again, and an alarm on the count clears. For now the count is all that's remembered, since
-   it's all that a restart is given, and "late" in rule 5 goes by it.
+1. Should a deadband be able to hold the target outside its range? Taken at its word, it would stop a
+   target at 1460 for good, if the line is at 1510 and the deadband is 50. An ended trial would then
+   never reach a floor of 1500 (rule 7), and a reading of 1000 would get more oxygen than one of 1020
+   (rule 6). A waiting change could likewise wait for ever (rule 12). For now those rules win, and
+   the target goes on to the edge of its range, and no further.
 
 ## Rules that must always hold
 1. Outside trial mode, my basin's target is between the floor and the ceiling that are in force.
@@ -19,7 +19,7 @@
    them the target is the safe default. A restart that passes on the count doesn't put that off.
    A hold doesn't keep the target outside a waiting change's range. After a change, an outage heads
    for the new safe default, and is late only if the ramp can't get there in time.
-6. More ammonia never gets less oxygen, among plausible readings.
+6. From the same state, more ammonia never gets less oxygen, among plausible readings.
 7. Once I end a trial, the target returns to the floor as fast as the ramp limit allows.
 8. A refusal tells me what's really wrong.
 9. Under any accepted settings, some plausible reading calls for the ceiling.
@@ -27,6 +27,12 @@
 11. A running basin's settings only change when I ask, and a refused change changes nothing.
 12. Left alone, a waiting change takes effect in the fewest steps that the old ramp limit allows,
     whatever the readings.
+13. With a deadband of 0, a plausible reading moves the target as near to the line as the ramp limit
+    allows.
+14. A deadband only ever shortens a step. It never sends the target further than that step would
+    have gone without it, or the other way.
+15. A lasting plausible reading brings the target to within the deadband of the line, and into its
+    range, and it then stays still.
 
 ## Other rules
 - An outage has two counts, so that it keeps both the ramp limit and the deadline. The target is
@@ -37,7 +43,12 @@
   that works now and then never causes a fallback.
 - A reading above `max_plausible` is missing, even if the load is real and the fallback then lowers
   the target.
-- A short scale is only reported if the settings have no other fault.
+- A short scale is only reported if the settings have no other fault. A negative deadband is only
+  reported if they have none but that.
+- The ends of the line go by the reading, so one just below `high_ammonia` has the deadband, even if
+  its value rounds up to the ceiling.
+- The count is all that's remembered of an outage, and a cut to it stands, even if the change that
+  made it is canceled. "Late" in rule 5 goes by that count.
 - A probe that's stuck on a plausible reading is believed.
 - An ended trial stays in trial mode, as `ending_trial`, until its target has climbed to the floor.
 - A missing reading doesn't hold a target that's climbing to a floor, whether the trial was ended or
