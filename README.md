@@ -43,7 +43,7 @@ demo with `stet build demo/main.stet -o tmp/demo`, and run `tmp/demo`.
 | `basin.end_trial()` | Ends the trial, if there is one. |
 | `basin.target`, `.mode`, `.config`, `.active_floor()` | Say where the basin stands, under the settings in force. |
 | `basin.waiting` | Holds the settings that are waiting to take effect, or `none`. |
-| `basin.missed` | Counts the missing readings in a row, up to `fallback_steps`. Use it to raise an alarm. |
+| `basin.missed` | Counts the missing readings in a row, up to `fallback_steps`. Use it to raise an alarm, but note that a change of settings can cut it. |
 
 Settings are refused with `:scale_too_short` if `max_plausible` is below `high_ammonia`, since no
 reading would call for the ceiling. If your probe has a short scale, lower `high_ammonia` to the top
@@ -191,6 +191,12 @@ While a change waits:
 
 When it takes effect or is canceled, `missed` is cut as at a restart. A running trial goes on under
 the new settings, and an ending one is over. Canceling leaves the mode alone.
+
+**A change, even a canceled one, can clear an alarm on `missed`.** The count is all that's
+remembered of an outage, and a cut to it stands. Say that a probe has been dead for 24 readings, and
+you ask for settings with 2 `fallback_steps`, which wait. If you cancel them, the count is still 2,
+and what's left of the hold comes again. So keep your alarm raised until you get a plausible
+reading.
 
 ## Low-oxygen trials
 `basin.start_trial(400)` lets targets run from 400 to the ceiling, and `start_trial(0)` removes the

@@ -197,6 +197,15 @@ test "while a change waits, the count stops at the new fallback_steps, and not t
   expect sooner.missed == 2
 }
 
+test "after a canceled change has cut the count, what's left of the hold comes again" {
+  hasty = Config { ..winter, floor: 2_500, ramp_limit: 1_000, hold_steps: 0, fallback_steps: 2 }
+  var basin = asked(hasty, 2_000, missed: 24)
+  expect step(edit basin, none) == 2_100
+  basin.change_settings(gentle)
+  expect basin.missed == 2
+  expect targets(edit basin, [none; 2]) == [2_100, 2_000]
+}
+
 test "while a change waits, the new settings say what's plausible" {
   var basin = asked(Config { ..one_blower_out, min_plausible: 100, max_plausible: 60_000 }, 3_000)
   expect step(edit basin, 50) == 2_900 and basin.missed == 1
