@@ -19,6 +19,9 @@ pub data Config {
   safe_default: Int,
   hold_steps: Int,
   fallback_steps: Int,
+  // How far from the line the target may rest, on either side, so that noise doesn't move it. A
+  // reading at or beyond either end of the line ignores this.
+  deadband: Int = 0,
 }
 
 pub type ConfigError =
@@ -34,6 +37,7 @@ pub type ConfigError =
   | fallback_too_soon(Int)
   | scale_too_short
   | no_shared_value
+  | bad_deadband
 
 ConfigError is Shown {
   fn text(self) -> Text {
@@ -51,6 +55,7 @@ ConfigError is Shown {
       :scale_too_short => "max_plausible can't be below high_ammonia"
       :no_shared_value =>
         "the old and new spans from floor to ceiling share no value, so widen the span first"
+      :bad_deadband => "deadband must be at least 0"
     }
   }
 }
@@ -66,6 +71,7 @@ pub spec fn Config.is_valid(self) -> Bool {
     and 0 <= @low_ammonia < @high_ammonia <= @max_plausible
     and @min_plausible <= @max_plausible
     and 0 <= @hold_steps < @fallback_steps
+    and @deadband >= 0
     and @reaches_default(@floor, @fallback_steps - @hold_steps)
     and @reaches_default(@ceiling, @fallback_steps - @hold_steps)
 }
@@ -96,6 +102,7 @@ pub spec fn Config.has_fault(self, error: ConfigError) -> Bool {
       and not (@reaches_default(@floor, steps - 1) and @reaches_default(@ceiling, steps - 1))
       and @fallback_steps - @hold_steps < steps
     :scale_too_short => @max_plausible < @high_ammonia
+    :bad_deadband => @deadband < 0
   }
 }
 
@@ -113,6 +120,8 @@ pub fn Config.validate(self) fails ConfigError {
   // Otherwise an outage would have to break either the ramp limit or the deadline.
   steps = max(@safe_default - @floor, @ceiling - @safe_default).ceil_div(@ramp_limit)
   if steps > @fallback_steps - @hold_steps { fail :fallback_too_soon(steps) }
+
+  if @deadband < 0 { fail :bad_deadband }
 
   // Otherwise no reading would call for the ceiling. Any other fault is named first.
   if @max_plausible < @high_ammonia { fail :scale_too_short }

@@ -32,6 +32,7 @@ test "a bad setting's message names that setting, and says what it must be" {
     == "safe_default must be from floor to ceiling"
   expect settings_message(Config { ..typical, hold_steps: 8 })
     == "hold_steps must be at least 0, and below fallback_steps"
+  expect settings_message(Config { ..typical, deadband: -1 }) == "deadband must be at least 0"
   expect settings_message(typical, target: 999)
     == "the starting target must be from floor to ceiling"
   expect settings_message(typical, missed: -1)
