@@ -7,7 +7,7 @@ pub module
 must not panic
 
 import ./config
-import ./pacing { demand, ramp }
+import ./pacing { demand, ramp, resting_point }
 import ./seal { Seal }
 
 // No other function can make or change a basin, even in this file, except by calling these. So each
@@ -297,7 +297,10 @@ fn Basin.aim_under(self, config: Config, reading: Int?) -> (Int, Int) {
   proved require config == (@waiting else @config)
 
   floor = floor_under(config, @mode)
-  if config.plausible(reading) is some(ammonia) { return (demand(config, floor, ammonia), 0) }
+  if config.plausible(reading) is some(ammonia) {
+    return (resting_point(config, floor, ammonia, @target), 0)
+  }
+
   missed = min(@missed, config.fallback_steps - 1) + 1
 
   // A dead probe mustn't keep the target below a floor that has come back, or hold up a change.

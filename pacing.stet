@@ -25,9 +25,20 @@ pub fn demand(config: Config, floor: Int, ammonia: Int) -> Int {
   floor + Int((line + span - 1) / span)
 }
 
+// Where a lasting reading leaves `target`: as near to where it is as the deadband allows.
+pub fn resting_point(config: Config, floor: Int, ammonia: Int, target: Int) -> Int {
+  proved require config.is_valid() and 0 <= floor <= config.ceiling
+
+  line = demand(config, floor, ammonia)
+  if not config.low_ammonia < ammonia < config.high_ammonia { return line }
+
+  // Resting outside the range would keep an ended trial going, or hold up a change, for ever.
+  ramp(line, target.clamp(floor, config.ceiling), config.deadband)
+}
+
 // Moves from `target` towards `aim`, by no more than `limit`.
 pub fn ramp(target: Int, aim: Int, limit: Int) -> Int {
-  proved require target >= 0 and aim >= 0 and limit > 0
+  proved require target >= 0 and aim >= 0 and limit >= 0
 
   if aim >= target { target + min(aim - target, limit) } else { target - min(target - aim, limit) }
 }

@@ -1,7 +1,7 @@
 // Changes of settings in a running basin, and restarts while one waits.
 
 import aeration { Basin, Config, Mode }
-import ./plant { gentle }
+import ./plant { gentle, step }
 
 const one_blower_out = Config { ..gentle, ceiling: 2_200 }
 const winter = Config { ..gentle, floor: 2_000, ceiling: 3_500, safe_default: 2_500 }
@@ -20,16 +20,6 @@ fn in_a_trial(target: Int, floor: Int = 400) -> Basin {
 
 fn restored(mode: Mode, target: Int, missed: Int, waiting: Config) -> Basin {
   Basin.restore(gentle, target, missed, mode, Basin.start_trial, waiting)
-}
-
-// Takes a step, and expects the very same of a basin that's restarted first.
-fn step(edit basin: Basin, reading: Int?) -> Int {
-  Basin { config, waiting, target, mode, missed, .. } = copy basin
-  var restarted = Basin.restore(config, target, missed, mode, Basin.start_trial, waiting)
-  expect restarted == basin
-  if mode is :normal { expect Basin.new(config, target, missed, waiting) == basin }
-  expect restarted.step(reading) == basin.step(reading) and restarted == basin
-  basin.target
 }
 
 fn targets(edit basin: Basin, readings: [Int?]) -> List<Int> {

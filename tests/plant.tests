@@ -32,3 +32,13 @@ pub const gentle = Config {
 pub fn targets(edit basin: Basin, readings: [Int?]) -> List<Int> {
   readings.map(reading => basin.step(reading))
 }
+
+// Takes a step, and expects the very same of a basin that's restarted first.
+pub fn step(edit basin: Basin, reading: Int?) -> Int {
+  Basin { config, waiting, target, mode, missed, .. } = copy basin
+  var restarted = Basin.restore(config, target, missed, mode, Basin.start_trial, waiting)
+  expect restarted == basin
+  if mode is :normal { expect Basin.new(config, target, missed, waiting) == basin }
+  expect restarted.step(reading) == basin.step(reading) and restarted == basin
+  basin.target
+}
