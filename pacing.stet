@@ -30,7 +30,7 @@ pub fn resting_point(config: Config, floor: Int, ammonia: Int, target: Int) -> I
   proved require config.is_valid() and 0 <= floor <= config.ceiling
 
   line = demand(config, floor, ammonia)
-  if not config.low_ammonia < ammonia < config.high_ammonia { return line }
+  if config.deadband == 0 or not config.low_ammonia < ammonia < config.high_ammonia { return line }
 
   // Resting outside the range would keep an ended trial going, or hold up a change, for ever.
   ramp(line, target.clamp(floor, config.ceiling), config.deadband)
