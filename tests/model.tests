@@ -27,6 +27,7 @@ data Gaps {
   hold: Few,
   spare_steps: Few,
   blind_spot: Few,
+  deadband: Small?,
 }
 
 fn config_of(gaps: Gaps) -> Config {
@@ -43,6 +44,7 @@ fn config_of(gaps: Gaps) -> Config {
     safe_default: gaps.floor + gaps.to_default,
     hold_steps: gaps.hold,
     fallback_steps: gaps.hold + max(ramp_steps, 1) + gaps.spare_steps,
+    deadband: gaps.deadband else 0,
   }
 }
 
@@ -63,19 +65,23 @@ fn Model.is_in_range(self) -> Bool { @floor(@wanted) <= @target <= @wanted.ceili
 
 fn Model.step(edit self, reading: Int?) {
   floor = @floor(@wanted)
-  var aim = floor
+  var aim = floor, deadband = 0
   if reading is some(ammonia) and @wanted.min_plausible <= ammonia <= @wanted.max_plausible {
     @missed = 0
     span = @wanted.high_ammonia - @wanted.low_ammonia
     line = floor * span + (@wanted.ceiling - floor) * (ammonia - @wanted.low_ammonia)
     while aim < @wanted.ceiling and aim * span < line { aim += 1 }
+    if @wanted.low_ammonia < ammonia < @wanted.high_ammonia { deadband = @wanted.deadband }
   } else {
     if @missed < @wanted.fallback_steps { @missed += 1 }
     while aim < @wanted.ceiling and aim < @target { aim += 1 }
     if @missed > @wanted.hold_steps { aim = @wanted.safe_default }
   }
 
-  for _ in 0..@config.ramp_limit { @target += (aim - @target).sign() }
+  for _ in 0..@config.ramp_limit {
+    if (aim - @target).abs() > deadband or not @is_in_range() { @target += (aim - @target).sign() }
+  }
+
   if @mode is :ending_trial and @target >= @config.floor { @mode = :normal }
   if @wanted != @config and @is_in_range() { @take_effect() }
 }
