@@ -217,7 +217,7 @@ pub fn Basin.step(edit self, reading: Int?) -> Int {
   claim @mode
     == if old @mode is :ending_trial and result >= @config.floor { :normal } else { old @mode }
   claim if reading is some(ammonia) and latest.min_plausible <= ammonia <= latest.max_plausible {
-    @missed == 0 and @has_ramped(previous, demand(latest, lowest, ammonia), limit)
+    @missed == 0 and @has_ramped(previous, paced_aim(latest, lowest, ammonia, previous), limit)
   } else {
     (if @config == old @config { @missed == count } else { @keeps_count(count) })
       and if count <= latest.hold_steps {
@@ -385,6 +385,22 @@ spec fn Basin.keeps_count(self, missed: Int) -> Bool {
   @missed == missed
     or (@missed < missed
       and not @config.reaches_default(@target, @config.fallback_steps - @missed - 1))
+}
+
+// Where a plausible reading sends `target`: nowhere if it's within the deadband of the line, and
+// otherwise one deadband short of it, but always at least to the edge of the range.
+spec fn paced_aim(config: Config, floor: Int, ammonia: Int, target: Int) -> Int {
+  line = demand(config, floor, ammonia)
+  if ammonia <= config.low_ammonia or ammonia >= config.high_ammonia { return line }
+  short = if (target - line).abs() <= config.deadband {
+    target
+  } else if target < line {
+    line - config.deadband
+  } else {
+    line + config.deadband
+  }
+
+  max(floor, min(short, config.ceiling))
 }
 
 // Whether the target is as near to `aim` as one step from `previous` could bring it.
