@@ -4,7 +4,7 @@
 must be proved
 
 import ./aeration { Basin, Config, ConfigError, Mode, RestoreError, TrialError }
-import ./pacing { demand_never_falls }
+import ./pacing { demand, demand_never_falls }
 
 pub fn more_ammonia_never_gets_less_oxygen(basin: Basin, less: Int, more: Int) -> Bool {
   require latest(basin).min_plausible <= less <= more <= latest(basin).max_plausible
@@ -59,6 +59,89 @@ pub fn the_top_of_the_scale_calls_for_the_ceiling(edit basin: Basin) {
     == max(old basin.target - limit, min(latest(basin).ceiling, old basin.target + limit))
 
   _ = basin.step(latest(basin).max_plausible)
+}
+
+pub fn without_a_deadband_a_step_heads_for_the_line(edit basin: Basin, ammonia: Int) {
+  require latest(basin).deadband == 0 and not is_unusable(latest(basin), ammonia)
+  spec limit = old basin.config.ramp_limit
+  spec line = line_at(old basin, ammonia)
+  claim basin.target == max(old basin.target - limit, min(line, old basin.target + limit))
+
+  _ = basin.step(ammonia)
+}
+
+// This compares the step with that of the same basin, restarted with no deadband.
+pub fn a_deadband_only_shortens_a_step(basin: Basin, ammonia: Int) -> Bool
+    fails ConfigError | TrialError | RestoreError {
+  require not is_unusable(latest(basin), ammonia)
+  claim succeeds and result
+
+  var banded = copy basin
+  var plain = Basin.restore(
+    Config { ..basin.config, deadband: 0 },
+    basin.target,
+    basin.missed,
+    basin.mode,
+    Basin.start_trial,
+    Config { ..latest(basin), deadband: 0 },
+  )
+
+  full_step = plain.step(ammonia)
+  min(basin.target, full_step) <= banded.step(ammonia) <= max(basin.target, full_step)
+}
+
+// This returns the target after `steps` of the same reading, and then gives `more` of it. A waiting
+// change may bring in another ramp limit on the way, so the steps are counted at the slower.
+pub fn a_lasting_reading_settles_near_the_line(
+  edit basin: Basin,
+  ammonia: Int,
+  steps: Size,
+  more: Size,
+) -> Int {
+  require not is_unusable(latest(basin), ammonia)
+  spec wanted = latest(old basin)
+  spec line = line_at(old basin, ammonia)
+  spec distance = (old basin.target - line).abs()
+  spec limit = min(old basin.config.ramp_limit, wanted.ramp_limit)
+  claim if steps * limit >= distance {
+    (result - line).abs() <= wanted.deadband and basin.target == result
+  }
+
+  for at in 0..steps {
+    invariant latest(basin) == wanted and latest_floor(basin) == latest_floor(old basin)
+    invariant basin.config.ramp_limit >= limit
+    invariant is_settled(basin, ammonia) or (basin.target - line).abs() <= distance - at * limit
+
+    _ = basin.step(ammonia)
+  }
+
+  reached = basin.target
+  for _ in 0..more {
+    invariant latest(basin) == wanted and latest_floor(basin) == latest_floor(old basin)
+    invariant if steps * limit >= distance {
+      is_settled(basin, ammonia) and basin.target == reached
+    }
+
+    _ = basin.step(ammonia)
+  }
+
+  reached
+}
+
+// What the deadband is for: no run of readings that call for about the target makes it hunt.
+pub fn noise_never_moves_the_target(edit basin: Basin, readings: [Int]) {
+  require every ammonia in readings {
+    not is_unusable(latest(basin), ammonia) and is_settled(basin, ammonia)
+  }
+
+  claim basin.target == old basin.target
+
+  for ammonia in readings {
+    invariant latest(basin) == latest(old basin) and latest_floor(basin) == latest_floor(old basin)
+    invariant basin.target == old basin.target
+
+    _ = basin.step(ammonia)
+  }
 }
 
 pub fn a_short_outage_holds_the_target(edit basin: Basin, readings: [Int?]) {
@@ -386,6 +469,18 @@ fn refusal_of(calls: fn() fails ConfigError | TrialError | RestoreError) -> Refu
 
 spec fn distance_to_range(basin: Basin) -> Int {
   max(latest_floor(basin) - basin.target, basin.target - latest(basin).ceiling)
+}
+
+// Whether the target is in its range, and as near to the line as this reading asks.
+fn is_settled(basin: Basin, ammonia: Int) -> Bool {
+  config = latest(basin)
+  allowed = if config.low_ammonia < ammonia < config.high_ammonia { config.deadband } else { 0 }
+  latest_floor(basin) <= basin.target <= config.ceiling
+    and (basin.target - line_at(basin, ammonia)).abs() <= allowed
+}
+
+fn line_at(basin: Basin, ammonia: Int) -> Int {
+  demand(latest(basin), latest_floor(basin), ammonia)
 }
 
 // What README.md tells a plant that runs no trials to do if it restarts under other settings.
