@@ -52,6 +52,48 @@ of it.
 A probe that's stuck on a plausible reading is believed. So if yours can die at 0, set
 `min_plausible` above 0. Otherwise it takes the target to the floor, and `missed` stays at 0.
 
+## Noisy probes
+If noise makes the blowers hunt, set `deadband`, in micrograms of oxygen per litre. While the target
+is no further than that from the line's value, it stays. Otherwise it ramps towards that value, and
+stops one deadband short.
+
+```stet
+import plant/aeration { Basin, Config }
+
+fn main() {
+  var basin = Basin.new(Config {
+    floor: 1_500,
+    ceiling: 3_000,
+    ramp_limit: 100,
+    low_ammonia: 1_000,
+    high_ammonia: 4_000,
+    max_plausible: 50_000,
+    safe_default: 2_000,
+    hold_steps: 3,
+    fallback_steps: 24,
+    deadband: 50,
+  })
+
+  // These call for 2030, 1970 and 2050, and then for 2300.
+  readings = [2_060, 1_940, 2_100, 2_600, 2_600, 2_600, 2_600]
+  Console.print("{readings.map(reading => basin.step(reading))}")
+}
+```
+This prints `[2000, 2000, 2000, 2100, 2200, 2250, 2250]`.
+
+**The cost is that the target may rest a whole deadband from the line, on either side.** So a basin
+may get that much less oxygen than its load calls for, or that much more, for as long as the load
+lasts.
+
+- The deadband is 0 if you leave it out, or load settings that were saved without it. Any from 0 up
+  is accepted, and a negative one is refused with `:bad_deadband`.
+- A reading at or below `low_ammonia`, or at or above `high_ammonia`, ignores it. So noise that
+  crosses an end of the line can still move the target.
+- It applies to a trial's line too. While a change waits, the new settings give the deadband.
+- It never keeps the target outside its range. After you end a trial or raise its floor, or while a
+  change waits, the target goes on at least to the floor or the ceiling that it's heading for.
+- It doesn't affect an outage, and a plausible reading restarts `missed` even if the target stays.
+
 ## Restarts
 Save `basin.target`, `basin.missed` and `basin.mode` after each step, and whenever you start or end
 a trial. Pass them to `Basin.restore`, and under the same settings you get the same basin back.
@@ -233,10 +275,17 @@ ramp limit are those in force, and a step has the ramp limit that it began with.
 - `restore` only gives a basin that's in trial mode or below its floor if the function that it's
   passed produces a trial at least that deep, under the `config` that it's passed. It checks that on
   every call.
-- A plausible reading moves the target as near to the line as the ramp limit allows. So if no change
-  waits, lasting plausible readings of `high_ammonia` or more take it to the ceiling, in a trial
-  too. From the same state, a run of higher plausible readings never gives a lower target, at any
-  step. If a change waits, it gives the line and says what's plausible.
+- A plausible reading restarts the count, and moves the target just as "Noisy probes" says. With a
+  deadband of 0, or at either end of the line, that's as near to the line as the ramp limit allows.
+  So if no change waits, lasting plausible readings of `high_ammonia` or more take it to the
+  ceiling, in a trial too. From the same state, a run of higher plausible readings never gives a
+  lower target, at any step. If a change waits, it gives the line and the deadband, and says what's
+  plausible.
+- A deadband only ever shortens a step. It never sends the target further than that step would have
+  gone without it, or the other way.
+- A lasting plausible reading brings the target to within the deadband of the line, and into its
+  range, and it then stays still. A target that's in its range isn't moved by any run of plausible
+  readings that are between the ends of the line, and call for values within the deadband of it.
 - Some plausible reading calls for the ceiling: one of `max_plausible` always does.
 - If no change waits, the first `hold_steps` missing or implausible readings in a row hold the
   target, unless it's climbing back to a floor. After `fallback_steps` of them it's the safe
@@ -294,8 +343,9 @@ call those six as any code may, so it could step twice, replace the basin or sta
   that changes settings or restarts by `Basin.new`, that another package needs a grant to start a
   trial, and that a plant's code can't set a basin's mode, settings or target by hand (test/ban.sh).
   The compiler enforces these, and they aren't claims.
-- The wording of each refusal, that any other fault is named before a short scale, and `==` on
-  basins.
+- The wording of each refusal, that a negative deadband and then a short scale are named after any
+  other fault, and `==` on basins.
+- That a deadband is saved as JSON, and that settings that were saved without one load with 0.
 - The examples above (test/readme.sh), and the demo.
 
 test/additions.sh adds functions that break the rules to a copy of the package, to show that each is

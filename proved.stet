@@ -104,7 +104,9 @@ pub fn a_lasting_reading_settles_near_the_line(
   spec distance = (old basin.target - line).abs()
   spec limit = min(old basin.config.ramp_limit, wanted.ramp_limit)
   claim if steps * limit >= distance {
-    (result - line).abs() <= wanted.deadband and basin.target == result
+    (result - line).abs() <= wanted.deadband
+      and latest_floor(basin) <= result <= wanted.ceiling
+      and basin.target == result
   }
 
   for at in 0..steps {
