@@ -1,11 +1,11 @@
 # Notes
 
 ## Open questions about the spec
-1. Should a deadband be able to hold the target outside its range? Taken at its word, it would stop a
-   target at 1460 for good, if the line is at 1510 and the deadband is 50. An ended trial would then
-   never reach a floor of 1500 (rule 7), and a reading of 1000 would get more oxygen than one of 1020
-   (rule 6). A waiting change could likewise wait for ever (rule 12). For now those rules win, and
-   the target goes on to the edge of its range, and no further.
+1. Should a deadband be able to hold the target outside its range? Taken at its word, it would stop
+   a target at 1460 for good, if the line is at 1510 and the deadband is 50. An ended trial would
+   then never reach a floor of 1500 (rule 7), and a reading of 1000 would get more oxygen than one
+   of 1020 (rule 6). A waiting change could likewise wait for ever (rule 12). For now those rules
+   win, and the target goes on to the edge of its range, and no further.
 
 ## Rules that must always hold
 1. Outside trial mode, my basin's target is between the floor and the ceiling that are in force.
