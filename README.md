@@ -264,65 +264,79 @@ programs that its block does, so if your project has several, put it in each one
 a trial if you grant it that call, and either ban stops it even then.
 
 ## What's proved
-These hold for every accepted configuration, and for any readings. The floor, the ceiling and the
-ramp limit are those in force, and a step has the ramp limit that it began with.
-- Outside trial mode, the target is between the floor and the ceiling.
-- In every mode, the target is between 0 and the ceiling, and no step moves it by more than the ramp
-  limit. Only a step moves it or adds to the count of missing readings. Only `change_settings` and
-  `step` alter a basin's settings or lower that count.
-- A new basin is outside trial mode, and only `start_trial` starts a trial, changes its floor or
-  resumes it. No step takes the target down below a trial's own floor.
-- `restore` only gives a basin that's in trial mode or below its floor if the function that it's
-  passed produces a trial at least that deep, under the `config` that it's passed. It checks that on
-  every call.
-- A plausible reading restarts the count, and moves the target just as "Noisy probes" says. With a
+These hold for all accepted settings, and for any readings. The floor, the ceiling and the ramp
+limit are those in force, and a step has the ramp limit that it began with.
+
+**Limits**
+- Outside trial mode, the target is between the floor and the ceiling. In a trial, it's between 0
+  and the ceiling.
+- In any mode, no step moves the target by more than the ramp limit.
+- Only a step moves the target or adds to `missed`. Only `change_settings` and `step` alter the
+  settings or lower `missed`.
+- A new basin is outside trial mode. Only `start_trial` starts a trial, changes its floor or resumes
+  it.
+
+**Plausible readings**
+- A plausible reading sets `missed` to 0, and moves the target just as "Noisy probes" says. With a
   deadband of 0, or at either end of the line, that's as near to the line as the ramp limit allows.
-  So if no change waits, lasting plausible readings of `high_ammonia` or more take it to the
-  ceiling, in a trial too. From the same state, a run of higher plausible readings never gives a
-  lower target, at any step. If a change waits, it gives the line and the deadband, and says what's
-  plausible.
+  While a change waits, the new settings give the line and the deadband, and say what's plausible.
+- From the same state, a run of higher plausible readings never gives a lower target, at any step.
+- A reading of `max_plausible` always calls for the ceiling. If no change waits, lasting plausible
+  readings of `high_ammonia` or more take the target there, in a trial too.
 - A deadband only ever shortens a step. It never sends the target further than that step would have
   gone without it, or the other way.
-- A lasting plausible reading brings the target to within the deadband of the line, and into its
-  range, and it then stays still. A target that's in its range isn't moved by any run of plausible
-  readings that are between the ends of the line, and call for values within the deadband of it.
-- Some plausible reading calls for the ceiling: one of `max_plausible` always does.
+- A lasting plausible reading brings the target into its range and to within the deadband of the
+  line, and it then stays still.
+- Plausible readings between the ends of the line never move a target that's in its range, as long
+  as each calls for a value within the deadband of that target.
+
+**Outages**
 - If no change waits, the first `hold_steps` missing or implausible readings in a row hold the
   target, unless it's climbing back to a floor. After `fallback_steps` of them it's the safe
   default, in a trial too.
-- A change is refused for just what its table says, in that order, and then changes nothing. An
-  accepted one takes effect as soon as the target is in the new range. Left alone, that's in the
-  fewest steps that the old ramp limit allows. No step brings in settings that weren't asked for.
-- After a change, the count carries on towards the new `fallback_steps`, and the new safe default is
-  only late if the ramp can't get there in time, at the old limit during the wait and the new one
-  after it. That goes by `missed` as it stood when you asked, which an earlier change may have cut.
-- Under the same settings, `restore` gives back the very basin that was saved, in any mode, and with
-  a change waiting if you pass `waiting`. So does `Basin.new` outside a trial, if you pass `target`,
-  `missed` and `waiting`. No such restart puts off the fallback. Under new settings, the count
-  carries on towards the new `fallback_steps`, and the safe default is only late if the ramp can't
-  get there in time.
-- `restore` refuses just what the table of restarts says, and names a fault that's really there. It
-  refuses a saved trial's floor exactly when `start_trial` would if no change waited, with the same
-  error. With `waiting`, it's refused just as the restart and then the change would be.
+- After a change, or a restart under new settings, `missed` carries on towards the new
+  `fallback_steps`. The safe default is only late if the ramp limits don't let the target get there
+  in time. The deadline goes by `missed` as it stood then, which an earlier change may have cut.
+
+**Trials**
+- No step takes the target down below a trial's own floor.
 - An ended trial returns to the floor as fast as the ramp limit allows, whatever the readings. If a
-  lower floor is waiting, it's over when it reaches that one.
-- Settings and trials are refused exactly when they're out of range, leave the ramp too little time
-  or have a scale that stops short, or for a trial, when a change waits. The error names a fault
-  that they really have, and any number in it is the least that would do. If the settings leave no
-  time for any trial, `:too_deep` holds the configured floor. A refused trial changes nothing.
+  lower floor is waiting, the trial is over when the target reaches that one.
+
+**Changes and restarts**
+- An accepted change takes effect as soon as the target is in the new range. Left alone, that's in
+  the fewest steps that the old ramp limit allows. No step brings in settings that weren't asked
+  for.
+- If you pass the same settings, `target`, `missed`, `mode` and `waiting`, `restore` gives back the
+  very basin that was saved, so the restart doesn't put off a fallback. Outside a trial, so does
+  `Basin.new`.
+- `restore` only gives a basin that's in trial mode or below its floor if the function that you pass
+  produces a trial at least that deep, under the `config` that you pass. It checks that on every
+  call.
+
+**Refusals**
+- Settings and trials are refused exactly when a number is out of range or leaves the ramp too
+  little time. Settings are also refused for a short scale, and a trial while a change waits.
+- The error names a fault that's really there, and any number in it is the least that would do. If
+  the settings leave no time for any trial, `:too_deep` holds the configured floor.
+- A change is refused for just what its table says, in that order.
+- A refused change or trial leaves the basin as it was.
+- If you pass it `Basin.start_trial`, `restore` refuses just what the table of restarts says, with
+  the errors that are given there. With `waiting`, it's refused just as the restart and then the
+  change would be.
 - No call panics or overflows, unless a function of your own that you pass to `restore` does.
 
-The first three also bind code that's added to the package. A new function can't make or change a
-basin except through `new`, `restore`, `step`, `change_settings`, `start_trial` and `end_trial`, and
-an `edit self` method that's added to that list has to keep the same rules. But a new function may
-call those six as any code may, so it could step twice, replace the basin or start a trial.
+The rules under "Limits" also bind code that's added to the package. A new function can only make or
+change a basin through `new`, `restore`, `step`, `change_settings`, `start_trial` and `end_trial`,
+and an `edit self` method that's added to those six has to keep the same rules. But a new function
+may call them as any code may, so it could step twice, replace the basin or start a trial.
 
 ## Where the proofs stop
 - Any code can replace a basin with a new one, a restored one or an earlier copy. The ramp limit
   doesn't cover that jump, and the count of missing readings is then that basin's.
-- The prover says that some claims hold only for the closures that this package passes. One of
-  those, in proved.stet, may fail or leave any basin at all, so it stands for any that you could
-  pass.
+- `stet prove` says that the claims about `restore` hold only for the functions that this package
+  passes to it. So proved.stet passes one that may fail or leave any basin at all, which stands for
+  any that you could pass.
 - Saving is up to you, and `restore` can't tell whether what it's given is stale.
 - Where trials are allowed at all, any module or package that's handed a basin in a trial can copy
   it, or change its settings. It can also show that copy to `restore`, to get a trial that's no
@@ -343,8 +357,10 @@ call those six as any code may, so it could step twice, replace the basin or sta
   that changes settings or restarts by `Basin.new`, that another package needs a grant to start a
   trial, and that a plant's code can't set a basin's mode, settings or target by hand (test/ban.sh).
   The compiler enforces these, and they aren't claims.
-- The wording of each refusal, that a negative deadband and then a short scale are named after any
-  other fault, and `==` on basins.
+- The wording of each refusal, and that a negative deadband and then a short scale are named after
+  any other fault.
+- That the error is `:trial_not_started` if you pass `restore` a function that starts no trial.
+- `active_floor()`, and `==` on basins.
 - That a deadband is saved as JSON, and that settings that were saved without one load with 0.
 - The examples above (test/readme.sh), and the demo.
 
