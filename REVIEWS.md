@@ -48,3 +48,44 @@ readings up to 50000, safe default 2000, a hold of 3 and 24 fallback steps.
 
 A canceled change still cuts the count (24 became 2), which the ticket has settled. A deadband
 doesn't hold an ended trial below the floor, which is the open question in NOTES.md.
+
+## 2027-01-07, of 275602c (a second look)
+**No bug was found.** This review looked where the one above didn't.
+
+### What was tried
+- **Which refusal is given, and on each target.** About 266,000 random calls from a plant's program,
+  against a model that follows the tickets. About 36,000 were refused, many with several faults at
+  once. Every message, state, `active_floor()` and `==` agreed, in an optimized build, a release,
+  JavaScript and Wasm, with numbers around 2^31, 2^32, 2^53 and the limits of `Int`.
+- **Damaged saves.** No save that's cut short loads, in JSON or in bytes. No change to one byte of a
+  save in bytes caused a panic, or a step outside the limits that were loaded. A deadband that's
+  null, a fraction, in quotes or too large is refused, and doesn't load as 0.
+- **Upgrading a plant** whose saved types were accepted before the deadband. It builds, and reads
+  its old save even by `decode_strict`. `stet accept` warns about a rollback.
+- **Getting round both `nobody` bans** by a task, a trait, a port, a cleanup, a parameter's default,
+  a stand-in, and a `Basin` saved as bytes. None of them builds.
+- **Three tasks that share a basin,** and step it, change it, and start and end trials. All 3000
+  steps kept the limits.
+- **Basins in a list or a map,** in nine ways. Each steps the stored basin, or doesn't build.
+- **Speed.** A year of five-minute steps for 1000 basins takes 0.8 s, or 1.0 s with a deadband, and
+  1.4 s with the largest settings.
+
+### For the owner to decide
+These too follow README.md and NOTES.md, and each was seen under S.
+
+1. **A small change can undo a waiting one, with no warning.** From 3000, ask for a ceiling of 2200,
+   as when a blower is out. Three readings of 5000 bring the target to 2700. Then ask for
+   `Config { ..basin.config, deadband: 50 }`. That has the old ceiling and replaces the waiting
+   change, so the target climbs back to 3000. Should README.md say to start from
+   `basin.waiting else basin.config`?
+2. **A ban doesn't reach a library in the same project.** With README.md's `nobody` or `only` line
+   in the block for src/main.stet, another file that starts trials still builds by `--lib js`. A
+   block for that file stops it. README.md speaks only of programs. Should it name libraries too?
+3. **A probe that's long dead can get a new hold.** After 1000 missing readings, ask for a safe
+   default of 2800, a hold of 60 and 80 fallback steps. The count had stopped at 24, so the target
+   stays at 2000 for 36 more readings before it ramps. Should an outage that has already fallen back
+   head straight for the new safe default?
+4. **A faster ramp can't hurry the end of a trial.** In a trial at 400, change to a ramp limit of 1
+   and 2000 fallback steps, and end the trial. If you then ask for S again, it waits for the floor,
+   which takes 1100 steps even at full load. Asked for before `end_trial`, it wouldn't have had to
+   wait. Should a change that keeps the floor take effect at once in an ending trial?
