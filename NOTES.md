@@ -12,9 +12,9 @@
 2. No step moves the target by more than the ramp limit that's in force as it begins, in any mode,
    and nothing else moves it.
 3. A trial never takes the target above the ceiling.
-4. Only the marked call starts a trial, and my plant's code can ban that call. If it does, no
-   restart puts a basin in trial mode or below its floor. No change of settings starts, deepens or
-   resumes a trial.
+4. Only the marked call starts a trial. If I ban that call as README.md says, neither my program nor
+   my library can start a trial, and no restart puts a basin in trial mode or below its floor. No
+   change of settings starts, deepens or resumes a trial.
 5. A missing or implausible reading holds the target at first, and after the configured number of
    them the target is the safe default. A restart that passes on the count doesn't put that off.
    A hold doesn't keep the target outside a waiting change's range. After a change, an outage heads

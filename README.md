@@ -249,19 +249,41 @@ deeper trial, raise `fallback_steps`. It also fails while a change of settings w
 After `end_trial()`, a target that's below the floor climbs back at the ramp limit. The basin is
 still in trial mode, shown as `:ending_trial`, until it gets there.
 
-`start_trial` is marked as an opt-out. To ban trials, add the last line below to the `limits` block
-in your package.stet, and a program that calls it or passes it to `restore` won't build:
+## Banning trials
+`start_trial` is marked as an opt-out, so you can ban it in a `limits` block in your package.stet.
+Code that calls it, or passes it to `restore`, then won't build.
 
-    limits src/main.stet
+**A program's block doesn't cover a library.** `stet new DIR tool` writes a block that begins
+`limits src/main.stet`. With the ban in that block, a library that you build by `--lib` can still
+start trials, and nothing warns you. To ban them in both, take the path off that block, keep its
+other lines, and add the ban:
+
+    limits
+      may read args
       nobody may use plant/aeration.Basin.start_trial
 
-A program can have only one block, and `stet new DIR tool` has already written one, so keep its
-other lines and don't add a second. If you have none, add both lines. The ban covers just the
-programs that its block does, so if your project has several, put it in each one's block.
+A block with no path covers every program and library in the project, so it has to be the only one,
+and its other lines apply to them all. If they need different limits, give each library a folder of
+its own, and put the ban in every block. This is for a library in controller/:
 
-`nobody may use other opt-outs` bans it too. To allow trials in one module, write
-`only src/trials may use plant/aeration.Basin.start_trial` instead. Another package can only start
-a trial if you grant it that call, and either ban stops it even then.
+    limits src/main.stet
+      may read args
+      nobody may use plant/aeration.Basin.start_trial
+
+    limits controller
+      nobody may use plant/aeration.Basin.start_trial
+
+Here a library that's outside controller/ has no ban, so each one that you add needs a block, as
+does each program. A block can't name a library's file, and a second block for a folder that the
+program is in stops the program from building.
+
+Either way, you can write one of these in place of each ban:
+- `nobody may use other opt-outs` bans trials along with other opt-outs.
+- `only src/trials may use plant/aeration.Basin.start_trial` allows trials in that one module, which
+  your program and your library may call.
+
+Another package can only start a trial if you grant it that call, and either `nobody` ban stops it
+even then.
 
 ## What's proved
 These hold for all accepted settings, and for any readings. The floor, the ceiling and the ramp
@@ -357,6 +379,8 @@ may call them as any code may, so it could step twice, replace the basin or star
   that changes settings or restarts by `Basin.new`, that another package needs a grant to start a
   trial, and that a plant's code can't set a basin's mode, settings or target by hand (test/ban.sh).
   The compiler enforces these, and they aren't claims.
+- That each ban, in each of the two layouts above, stops a library as well as a program, and that
+  both build without a trial (test/library.sh).
 - The wording of each refusal, and that a negative deadband and then a short scale are named after
   any other fault.
 - That the error is `:trial_not_started` if you pass `restore` a function that starts no trial.

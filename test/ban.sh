@@ -96,7 +96,7 @@ bans_trials() {
 }
 
 trial=plant/aeration.Basin.start_trial
-readme_block=$(sed -n '/^    limits/,/^$/s/^    //p' "$package/README.md")
+readme_block=$(sed -n '/^    limits/,$s/^ \{0,4\}//p' "$package/README.md" | sed '/^$/q')
 ban=$(echo "$readme_block" | tail -n 1 | sed 's/^ *//')
 
 # With no ban, bringing back a trial needs no grant.
@@ -105,7 +105,7 @@ prints 1000 "$(restore :ending_trial)"
 prints 700 "$(restore_waiting ':trial(700)')"
 prints 1000 "$(restore_waiting :ending_trial)"
 
-# README.md's line works in the starter's block, and its whole block in a project that has none.
+# README.md's line works in the starter's block, and its first block in place of that one.
 limit "$ban"
 bans_trials
 { sed '/^limits /,/^$/d' starter; printf '\n%s\n' "$readme_block"; } > package.stet
