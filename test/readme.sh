@@ -28,3 +28,31 @@ for example in "$work"/*.stet; do
   printed=$(tmp/main)
   grep -qF "This prints \`$printed\`." "${example%.stet}.says" || { echo "it printed $printed"; exit 1; }
 done
+
+# README.md's way to alter one setting has to keep the rest of what was last asked for. So these
+# tests call the example's own function.
+example=$(grep -l '^fn set_deadband' "$work"/*.stet) || { echo "no example alters one setting"; exit 1; }
+cp "$example" src/main.stet
+cat > src/main.tests <<'TESTS'
+const gentle = Config {
+  floor: 1_500, ceiling: 3_000, ramp_limit: 100,
+  low_ammonia: 1_000, high_ammonia: 4_000, max_plausible: 50_000,
+  safe_default: 2_000, hold_steps: 3, fallback_steps: 24,
+}
+
+test "adding a deadband keeps a lower ceiling that's waiting" {
+  var basin = Basin.new(gentle, target: 3_000)
+  basin.change_settings(Config { ..gentle, ceiling: 2_200 })
+  expect List.filled_by(3, _ => basin.step(5_000)) == [2_900, 2_800, 2_700]
+  set_deadband(edit basin, 50)
+  expect List.filled_by(6, _ => basin.step(5_000)) == [2_600, 2_500, 2_400, 2_300, 2_200, 2_200]
+  expect basin.config == Config { ..gentle, ceiling: 2_200, deadband: 50 } and basin.waiting is none
+}
+
+test "with nothing waiting, the deadband is added at once" {
+  var basin = Basin.new(gentle)
+  set_deadband(edit basin, 50)
+  expect basin.config == Config { ..gentle, deadband: 50 } and basin.waiting is none
+}
+TESTS
+quietly stet test src/main.tests
