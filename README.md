@@ -85,6 +85,7 @@ This prints `[2000, 2000, 2000, 2100, 2200, 2250, 2250]`.
 may get that much less oxygen than its load calls for, or that much more, for as long as the load
 lasts.
 
+- To add one to a running basin, see "Altering one setting".
 - The deadband is 0 if you leave it out, or load settings that were saved without it. Any from 0 up
   is accepted, and a negative one is refused with `:bad_deadband`.
 - A reading at or below `low_ammonia`, or at or above `high_ammonia`, ignores it. So noise that
@@ -229,7 +230,8 @@ While a change waits:
 - `missed` carries on, but is never above the new `fallback_steps`.
 - You can end a trial, and an ending one is over at the old floor. `start_trial` fails with
   `:change_waiting`, unless the settings in force refuse its floor first.
-- Another accepted change replaces it. To cancel it, ask for `basin.config`, which never waits.
+- Another accepted change replaces all of it (see "Altering one setting"). To cancel it, ask for
+  `basin.config`, which never waits.
 
 When it takes effect or is canceled, `missed` is cut as at a restart. A running trial goes on under
 the new settings, and an ending one is over. Canceling leaves the mode alone.
@@ -239,6 +241,45 @@ remembered of an outage, and a cut to it stands. Say that a probe has been dead 
 you ask for settings with 2 `fallback_steps`, which wait. If you cancel them, the count is still 2,
 and what's left of the hold comes again. So keep your alarm raised until you get a plausible
 reading.
+
+### Altering one setting
+**A change that's made from the settings in force drops whatever is waiting.** While a lower ceiling
+waits, `Config { ..basin.config, deadband: 50 }` still has the old one, so asking for it lets the
+target climb back. The same goes for any earlier copy of your settings. To keep the rest of what you
+last asked for, start from `basin.waiting else basin.config`.
+
+```stet
+import plant/aeration { Basin, Config }
+
+const usual = Config {
+  floor: 1_500,
+  ceiling: 3_000,
+  ramp_limit: 100,
+  low_ammonia: 1_000,
+  high_ammonia: 4_000,
+  max_plausible: 50_000,
+  safe_default: 2_000,
+  hold_steps: 3,
+  fallback_steps: 24,
+}
+
+fn set_deadband(edit basin: Basin, deadband: Int) {
+  latest = basin.waiting else basin.config
+  basin.change_settings(Config { ..latest, deadband })
+}
+
+fn main() {
+  var basin = Basin.new(usual, target: 3_000)
+  basin.change_settings(Config { ..usual, ceiling: 2_200 })  // A blower is out.
+  for _ in 0..3 { _ = basin.step(5_000) }
+
+  set_deadband(edit basin, 50)  // The target is at 2700, so the lower ceiling is still waiting.
+  targets = List.filled_by(6, _ => basin.step(5_000))
+  Console.print("{targets} {basin.config.ceiling} {basin.config.deadband}")
+}
+```
+This prints `[2600, 2500, 2400, 2300, 2200, 2200] 2200 50`. It works the same way if nothing is
+waiting.
 
 ## Low-oxygen trials
 `basin.start_trial(400)` lets targets run from 400 to the ceiling, and `start_trial(0)` removes the
@@ -386,7 +427,9 @@ may call them as any code may, so it could step twice, replace the basin or star
 - That the error is `:trial_not_started` if you pass `restore` a function that starts no trial.
 - `active_floor()`, and `==` on basins.
 - That a deadband is saved as JSON, and that settings that were saved without one load with 0.
-- The examples above (test/readme.sh), and the demo.
+- The examples above, and that `set_deadband` keeps the rest of what you last asked for
+  (test/readme.sh).
+- The demo.
 
 test/additions.sh adds functions that break the rules to a copy of the package, to show that each is
 refused. No rule relies on a check at run time, apart from the refusals of settings, changes, trials

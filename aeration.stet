@@ -244,7 +244,8 @@ pub fn Basin.step(edit self, reading: Int?) -> Int {
 
 // Asks for new settings, in place of any that are waiting. They take effect once the target is in
 // their range, and until then each step heads there at the old ramp limit. To cancel a waiting
-// change, ask for the settings that are in force.
+// change, ask for the settings that are in force. To alter one setting and keep the rest of a
+// waiting change, start from `basin.waiting else basin.config`.
 pub fn Basin.change_settings(edit self, wanted: Config) fails ConfigError | TrialError {
   claim succeeds == accepts_change(old @config, wanted, old @mode)
   claim if fails { identical(self, old self) }

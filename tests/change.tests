@@ -216,6 +216,14 @@ test "a waiting change holds up a trial, outlasts a refusal, and can be replaced
   expect basin.start_trial(400) succeeds
 }
 
+test "a change that's made from the settings in force drops the waiting one" {
+  var basin = asked(one_blower_out, 3_000)
+  expect targets(edit basin, [5_000; 3]) == hundreds(2_900, 2_700)
+  basin.change_settings(Config { ..basin.config, deadband: 50 })
+  expect basin.config == Config { ..gentle, deadband: 50 } and basin.waiting is none
+  expect targets(edit basin, [5_000; 3]) == hundreds(2_800, 3_000)
+}
+
 test "another change is judged against the settings in force, and not the waiting ones" {
   var basin = asked(winter, 1_500)
   beyond = Config { ..gentle, floor: 3_200, ceiling: 4_000, safe_default: 3_500 }
