@@ -420,6 +420,28 @@ pub fn a_change_never_puts_off_the_fallback(
   waited
 }
 
+// The count stops at fallback_steps, so the rule above can't tell how long a probe has been dead.
+// Whatever the new hold, each step has to get a whole ramp limit nearer to the new safe default.
+pub fn an_outage_that_has_fallen_back_gets_no_new_hold(
+  edit basin: Basin,
+  wanted: Config,
+  readings: [Int?],
+) -> Bool fails ConfigError | TrialError {
+  require basin.waiting is none and basin.missed == basin.config.fallback_steps
+  require every reading in readings { is_unusable(wanted, reading) }
+  claim if succeeds { result }
+
+  basin.change_settings(wanted)
+  for reading in readings {
+    invariant latest(basin) == wanted and basin.missed >= wanted.hold_steps
+
+    left = max((basin.target - wanted.safe_default).abs() - basin.config.ramp_limit, 0)
+    if (basin.step(reading) - wanted.safe_default).abs() != left { return false }
+  }
+
+  true
+}
+
 pub fn a_change_is_refused_for_its_first_fault(basin: Basin, wanted: Config) -> Bool {
   claim result
 

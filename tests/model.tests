@@ -104,6 +104,10 @@ fn Model.change(edit self, wanted: Config) -> Bool {
   }
 
   if shared == 0 or (@mode is :trial(floor) and not allows_trial(wanted, floor)) { return false }
+  if @wanted == @config and @missed == @config.fallback_steps {
+    while @missed < wanted.hold_steps { @missed += 1 }
+  }
+
   @wanted = wanted
   if wanted == @config {
     @cut_count()
