@@ -1,11 +1,7 @@
 # Notes
 
 ## Open questions about the spec
-1. Should a deadband be able to hold the target outside its range? Taken at its word, it would stop
-   a target at 1460 for good, if the line is at 1510 and the deadband is 50. An ended trial would
-   then never reach a floor of 1500 (rule 7), and a reading of 1000 would get more oxygen than one
-   of 1020 (rule 6). A waiting change could likewise wait for ever (rule 12). For now those rules
-   win, and the target goes on to the edge of its range, and no further.
+None.
 
 ## Rules that must always hold
 1. Outside trial mode, my basin's target is between the floor and the ceiling that are in force.
@@ -18,7 +14,9 @@
 5. A missing or implausible reading holds the target at first, and after the configured number of
    them the target is the safe default. A restart that passes on the count doesn't put that off.
    A hold doesn't keep the target outside a waiting change's range. After a change, an outage heads
-   for the new safe default, and is late only if the ramp can't get there in time.
+   for the new safe default, and is late only if the ramp can't get there in time. Once an outage
+   has fallen back, the next change gives it no new hold, and only the ramp limits delay the new
+   safe default.
 6. From the same state, more ammonia never gets less oxygen, among plausible readings.
 7. Once I end a trial, the target returns to the floor as fast as the ramp limit allows.
 8. A refusal tells me what's really wrong.
@@ -32,7 +30,7 @@
 14. A deadband only ever shortens a step. It never sends the target further than that step would
     have gone without it, or the other way.
 15. A lasting plausible reading brings the target to within the deadband of the line, and into its
-    range, and it then stays still.
+    range, and it then stays still. A deadband never keeps the target outside its range.
 
 ## Other rules
 - An outage has two counts, so that it keeps both the ramp limit and the deadline. The target is
@@ -52,8 +50,8 @@
 - A probe that's stuck on a plausible reading is believed.
 - An ended trial stays in trial mode, as `ending_trial`, until its target has climbed to the floor.
 - A missing reading doesn't hold a target that's climbing to a floor, whether the trial was ended or
-  its floor was raised. The target climbs to that floor, and is held there. This and a waiting
-  change are the only exceptions to the hold.
+  its floor was raised. The target climbs to that floor, and is held there. This, a waiting change
+  and a change after a fallback are the only exceptions to the hold.
 - A trial has no time limit, and an outage doesn't end it. It carries on when readings return.
 - Starting or ending a trial doesn't restart the count of missing readings.
 - A new or restored basin can't start with a negative count of missing readings.

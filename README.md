@@ -43,7 +43,7 @@ demo with `stet build demo/main.stet -o tmp/demo`, and run `tmp/demo`.
 | `basin.end_trial()` | Ends the trial, if there is one. |
 | `basin.target`, `.mode`, `.config`, `.active_floor()` | Say where the basin stands, under the settings in force. |
 | `basin.waiting` | Holds the settings that are waiting to take effect, or `none`. |
-| `basin.missed` | Counts the missing readings in a row, up to `fallback_steps`. Use it to raise an alarm, but note that a change of settings can cut it. |
+| `basin.missed` | Counts the missing readings in a row, up to `fallback_steps`. Use it to raise an alarm, but note that a change of settings can cut it or raise it. |
 
 Settings are refused with `:scale_too_short` if `max_plausible` is below `high_ammonia`, since no
 reading would call for the ceiling. If your probe has a short scale, lower `high_ammonia` to the top
@@ -146,8 +146,9 @@ dead probe gets a second hold, and the safe default comes late.
 
 Either way, the target ramps from where the blowers are, and an outage that's under way carries on.
 If new settings leave too few steps to reach the safe default on time, the target ramps there at the
-ramp limit, and `missed` is lowered to match the steps that are left. An ending trial whose target
-is at or above the floor comes back as normal. Besides bad settings, these are refused:
+ramp limit, and `missed` is lowered to match the steps that are left. A restart never raises
+`missed`, so under a longer hold, even a long-dead probe may be held again. An ending trial whose
+target is at or above the floor comes back as normal. Besides bad settings, these are refused:
 
 | What was saved or passed | Error |
 |-|-|
@@ -235,6 +236,20 @@ While a change waits:
 
 When it takes effect or is canceled, `missed` is cut as at a restart. A running trial goes on under
 the new settings, and an ending one is over. Canceling leaves the mode alone.
+
+An outage *has fallen back* if no change waits, and `missed` equals the `fallback_steps` in force.
+A change that's accepted then gives it no new hold. If `missed` is below the new `hold_steps`, it's
+raised to that, so the next missing reading heads for the new safe default. That's so whether the
+change waits or not, and in a trial too.
+
+**Otherwise a dead probe may be held again.** A restart under a longer hold, or a change in an
+outage that hasn't fallen back, goes by the count alone. Say that `fallback_steps` is 24, and you
+bring in a hold of 60:
+- A change after 23 missing readings holds the target for 37 more.
+- A restart after 1000 holds it for 36 more. To avoid that, restart under the old settings, and then
+  change them.
+- A change after 1000 gives no hold, and leaves `missed` at 60. But the outage hasn't fallen back
+  under those settings yet, so a second change, to a hold of 70, holds the target for 10 more.
 
 **A change, even a canceled one, can clear an alarm on `missed`.** The count is all that's
 remembered of an outage, and a cut to it stands. Say that a probe has been dead for 24 readings, and
@@ -334,8 +349,9 @@ limit are those in force, and a step has the ramp limit that it began with.
 - Outside trial mode, the target is between the floor and the ceiling. In a trial, it's between 0
   and the ceiling.
 - In any mode, no step moves the target by more than the ramp limit.
-- Only a step moves the target or adds to `missed`. Only `change_settings` and `step` alter the
-  settings or lower `missed`.
+- Only a step moves the target. Only `change_settings` and `step` alter the settings or `missed`.
+- A change only raises `missed` if the outage has fallen back, and then just to the new
+  `hold_steps`. A restart never raises it.
 - A new basin is outside trial mode. Only `start_trial` starts a trial, changes its floor or resumes
   it.
 
@@ -354,12 +370,15 @@ limit are those in force, and a step has the ramp limit that it began with.
   as each calls for a value within the deadband of that target.
 
 **Outages**
-- If no change waits, the first `hold_steps` missing or implausible readings in a row hold the
-  target, unless it's climbing back to a floor. After `fallback_steps` of them it's the safe
-  default, in a trial too.
+- If no change waits or is made, the first `hold_steps` missing or implausible readings in a row
+  hold the target, unless it's climbing back to a floor. After `fallback_steps` of them it's the
+  safe default, in a trial too.
 - After a change, or a restart under new settings, `missed` carries on towards the new
   `fallback_steps`. The safe default is only late if the ramp limits don't let the target get there
   in time. The deadline goes by `missed` as it stood then, which an earlier change may have cut.
+- Once an outage has fallen back, the next change gives it no new hold, whether it waits or not, and
+  in a trial too. Each missing reading takes the target as near to the new safe default as the ramp
+  limit allows.
 
 **Trials**
 - No step takes the target down below a trial's own floor.

@@ -72,7 +72,7 @@ pub type Basin {
   pub readonly target: Int,
   pub readonly mode: Mode = :normal,
   // How many readings in a row were missing or implausible. It stops at fallback_steps, which is
-  // the waiting settings' if there are any.
+  // the waiting settings' if there are any. A change of settings can cut it or raise it.
   pub readonly missed: Int = 0,
   seal: Seal<(Config, Config?, Int, Mode, Int)>,
 }
@@ -95,8 +95,13 @@ pub type Basin {
   // No call can make the blowers jump.
   claim every method { (@target - old @target).abs() <= old @config.ramp_limit }
   // Only a step moves the target or counts a reading, so the limits hold for each period.
-  claim every method except [step] { @target == old @target and @missed <= old @missed }
-  // Only a change, or a step that brings one into effect, alters the limits or cuts the count.
+  claim every method except [step] { @target == old @target }
+  // Nothing else adds to the count, except to skip a new hold in an outage that has fallen back.
+  claim every method except [step] {
+    @missed <= old @missed
+      or ((old self).has_fallen_back() and @missed == (@waiting else @config).hold_steps)
+  }
+  // Only a change or a step alters the limits or the count.
   claim every method except [step, change_settings] {
     @config == old @config and @waiting == old @waiting and @missed == old @missed
   }
@@ -247,17 +252,25 @@ pub fn Basin.step(edit self, reading: Int?) -> Int {
 // change, ask for the settings that are in force. To alter one setting and keep the rest of a
 // waiting change, start from `basin.waiting else basin.config`.
 pub fn Basin.change_settings(edit self, wanted: Config) fails ConfigError | TrialError {
+  spec is_raised = old @waiting is none
+    and old @missed == old @config.fallback_steps
+    and old @missed < wanted.hold_steps
   claim succeeds == accepts_change(old @config, wanted, old @mode)
   claim if fails { identical(self, old self) }
   claim if succeeds {
-    @has_taken(old @config, wanted) and @keeps_count(old @missed)
+    @has_taken(old @config, wanted)
+      and if is_raised { @missed == wanted.hold_steps } else { @keeps_count(old @missed) }
   }
 
   claim @mode
     == if old @mode is :ending_trial and @target >= @config.floor { :normal } else { old @mode }
 
   check_change(@config, wanted, @mode)
-  self = heading_for(@config, wanted, @target, @mode, @missed)
+
+  // The count stopped at fallback_steps, so a longer hold would take a long-dead probe for one that
+  // has just failed.
+  missed = if @has_fallen_back() { max(@missed, wanted.hold_steps) } else { @missed }
+  self = heading_for(@config, wanted, @target, @mode, missed)
 }
 
 // Starts a low-oxygen trial, or changes the floor of one that's running. Until it's ended, targets
@@ -292,6 +305,8 @@ pub fn Basin.end_trial(edit self) {
   @mode = if @target < @config.floor { :ending_trial } else { :normal }
   @seal = Seal.of((@config, @waiting, @target, @mode, @missed))
 }
+
+fn Basin.has_fallen_back(self) -> Bool { @waiting is none and @missed == @config.fallback_steps }
 
 // Where these settings send the next step, and the count of missing readings after it.
 fn Basin.aim_under(self, config: Config, reading: Int?) -> (Int, Int) {

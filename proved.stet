@@ -403,7 +403,7 @@ pub fn a_change_never_puts_off_the_fallback(
     invariant reach == waited * limit + (at - waited) * wanted.ramp_limit
     invariant if basin.waiting is not none {
       basin.config.ramp_limit == limit
-        and basin.missed == min(old basin.missed + at, wanted.fallback_steps)
+        and basin.missed >= min(old basin.missed + at, wanted.fallback_steps)
         and (basin.target - wanted.safe_default).abs() == distance - reach
     }
 
