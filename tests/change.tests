@@ -1,10 +1,7 @@
 // Changes of settings in a running basin, and restarts while one waits.
 
 import aeration { Basin, Config, Mode }
-import ./plant { gentle, step }
-
-const one_blower_out = Config { ..gentle, ceiling: 2_200 }
-const winter = Config { ..gentle, floor: 2_000, ceiling: 3_500, safe_default: 2_500 }
+import ./plant { gentle, hundreds, one_blower_out, step, winter }
 
 // A basin under the gentle settings that has just been asked for others.
 fn asked(wanted: Config, target: Int, missed: Int = 0) -> Basin {
@@ -38,11 +35,6 @@ fn wait_out(edit basin: Basin, reading: Int?) -> List<Int> {
 
   expect before.waiting == basin.config
   seen
-}
-
-// Each hundred from `first` to `last`, up or down.
-fn hundreds(first: Int, last: Int) -> List<Int> {
-  List.filled_by((last - first).abs() / 100 + 1, at => first + 100 * at * (last - first).sign())
 }
 
 test "a lower ceiling waits while the target ramps down to it" {
@@ -295,4 +287,46 @@ test "the largest settings and counts don't overflow in a wait" {
   basin.change_settings(Config { ..widest, floor: most, safe_default: most })
   expect step(edit basin, each(none, 0, most)) == widest.ramp_limit
   expect (basin.waiting is none) == (widest.ramp_limit == most)
+}
+
+test "a span that's out of reach is accepted once the span in force has been widened" {
+  far = Config { ..gentle, floor: 3_200, ceiling: 4_000, safe_default: 3_500 }
+  wide = Config { ..gentle, ceiling: 4_000 }
+  var basin = Basin.new(gentle)
+  expect basin.change_settings(far) fails :no_shared_value
+  basin.change_settings(wide)
+  expect basin.config == wide and basin.waiting is none
+  basin.change_settings(far)
+  expect wait_out(edit basin, 0) == hundreds(2_100, 3_200) and basin.config == far
+}
+
+test "a trial that's ended after a change climbs to the new floor" {
+  var basin = Basin.new(gentle, target: 1_700)
+  basin.start_trial(400)
+  basin.change_settings(winter)
+  expect basin.config == winter and basin.waiting is none
+  basin.end_trial()
+  expect basin.mode == :ending_trial
+  expect targets(edit basin, [none; 2]) == [1_800, 1_900] and basin.mode == :ending_trial
+  expect step(edit basin, none) == 2_000 and basin.mode == :normal
+  expect step(edit basin, none) == 2_100
+}
+
+test "a trial that's ended above the floor is over at once, while the change still waits" {
+  var basin = Basin.new(gentle, target: 3_000)
+  basin.start_trial(400)
+  basin.change_settings(one_blower_out)
+  expect targets(edit basin, [500; 2]) == [2_900, 2_800]
+  basin.end_trial()
+  expect basin.mode == :normal and basin.waiting == one_blower_out
+  expect wait_out(edit basin, 500) == hundreds(2_700, 2_200)
+}
+
+test "a restart in a trial, an outage and a wait carries on with all three" {
+  var basin = restored(:trial(900), 400, 30, winter)
+  expect basin.missed == 24
+  expect wait_out(edit basin, none) == hundreds(500, 900)
+  expect basin.config == winter and basin.missed == 8
+  expect targets(edit basin, [none; 16]) == hundreds(1_000, 2_500)
+  expect (basin.missed, basin.mode) == (24, :trial(900))
 }

@@ -142,3 +142,22 @@ test "the longest hold is skipped without overflow" {
   expect basin.missed == most - 1
   expect outage(edit basin, 2) == [2_800, 2_800] and basin.missed == most
 }
+
+test "a longer scale ends an outage whose readings were above the old one" {
+  var basin = Basin.new(gentle)
+  expect List.filled_by(24, _ => step(edit basin, 55_000)) == [2_000; 24] and basin.missed == 24
+  basin.change_settings(Config { ..patient, max_plausible: 60_000 })
+  expect basin.missed == 60
+  expect step(edit basin, 55_000) == 2_100 and basin.missed == 0
+}
+
+test "a count that's cut to a shorter fallback has still fallen back, so the next change raises it" {
+  var basin = after_outage(24)
+  basin.change_settings(gentle)
+  expect basin.missed == 24
+  basin.change_settings(Config { ..gentle, ramp_limit: 500, hold_steps: 0, fallback_steps: 2 })
+  expect basin.missed == 2
+  basin.change_settings(gentle)
+  expect basin.missed == 3
+  expect step(edit basin, none) == 2_000 and basin.missed == 4
+}

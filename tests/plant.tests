@@ -28,6 +28,14 @@ pub const gentle = Config {
   fallback_steps: 24,
 }
 
+pub const one_blower_out = Config { ..gentle, ceiling: 2_200 }
+pub const winter = Config { ..gentle, floor: 2_000, ceiling: 3_500, safe_default: 2_500 }
+
+// Each hundred from `first` to `last`, up or down.
+pub fn hundreds(first: Int, last: Int) -> List<Int> {
+  List.filled_by((last - first).abs() / 100 + 1, at => first + 100 * at * (last - first).sign())
+}
+
 // Takes a step for each reading, and returns the targets.
 pub fn targets(edit basin: Basin, readings: [Int?]) -> List<Int> {
   readings.map(reading => basin.step(reading))

@@ -1,5 +1,5 @@
 import aeration { Basin, Config }
-import ./plant { targets, typical }
+import ./plant { gentle, hundreds, targets, typical }
 
 // These settings give an outage time to ramp all the way up from 0.
 const patient = Config { ..typical, fallback_steps: 10 }
@@ -68,4 +68,19 @@ test "a trial's floor can be changed, even while the trial is ending" {
   basin.start_trial(700)
   expect targets(edit basin, [none, none, 0]) == [400, 700, 700]
   expect basin.mode == :trial(700)
+}
+
+test "if the floor is the ceiling, only a trial moves the target" {
+  var basin = Basin.new(Config { ..gentle, floor: 2_000, ceiling: 2_000 })
+  expect targets(edit basin, [0, 5_000, none]) == [2_000; 3]
+  basin.start_trial(1_000)
+  expect targets(edit basin, [2_500; 6]) == [1_900, 1_800, 1_700, 1_600, 1_500, 1_500]
+}
+
+test "a floor of 0 allows no trial, and the target gets there and back without one" {
+  var basin = Basin.new(Config { ..gentle, floor: 0 })
+  expect basin.start_trial(0) fails :bad_trial_floor
+  expect targets(edit basin, [0; 20]) == hundreds(1_900, 0) and basin.mode == :normal
+  expect targets(edit basin, [none; 3]) == [0; 3]
+  expect targets(edit basin, [none; 20]) == hundreds(100, 2_000)
 }
