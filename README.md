@@ -279,8 +279,8 @@ const usual = Config {
 }
 
 fn set_deadband(edit basin: Basin, deadband: Int) {
-  latest = basin.waiting else basin.config
-  basin.change_settings(Config { ..latest, deadband })
+  wanted = basin.waiting else basin.config
+  basin.change_settings(Config { ..wanted, deadband })
 }
 
 fn main() {

@@ -1,6 +1,9 @@
 // Sets a basin's dissolved-oxygen target from its ammonia readings.
 //
 // Oxygen and ammonia are both in whole micrograms per litre, so 2 mg/L is 2_000.
+//
+// In this package, `config` is the settings in force, and `wanted` is those last asked for, which
+// are the same unless a change waits. A function that may be given either calls them `settings`.
 
 pub module
 
@@ -128,11 +131,11 @@ pub fn Basin.new(
   waiting: Config? = none,
 ) -> Basin fails ConfigError {
   spec start = target else config.safe_default
-  spec latest = waiting else config
+  spec wanted = waiting else config
   spec is_good_start = config.is_valid() and config.floor <= start <= config.ceiling and missed >= 0
-  claim succeeds == (is_good_start and accepts_change(config, latest, :normal))
+  claim succeeds == (is_good_start and accepts_change(config, wanted, :normal))
   claim if succeeds {
-    result.has_taken(config, latest) and result.target == start and result.mode is :normal
+    result.has_taken(config, wanted) and result.target == start and result.mode is :normal
   }
 
   claim if succeeds { result.keeps_count(missed) }
@@ -143,8 +146,8 @@ pub fn Basin.new(
       error is :bad_starting_target
     } else if missed < 0 {
       error is :bad_starting_count
-    } else if not latest.is_valid() {
-      latest.has_fault(error)
+    } else if not wanted.is_valid() {
+      wanted.has_fault(error)
     } else {
       error is :no_shared_value
     }
@@ -213,22 +216,22 @@ pub fn Basin.active_floor(self) -> Int { floor_under(@config, @mode) }
 pub fn Basin.step(edit self, reading: Int?) -> Int {
   spec previous = old @target
   spec limit = old @config.ramp_limit
-  spec latest = old @waiting else old @config
-  spec lowest = if old @mode is :trial(trial_floor) { trial_floor } else { latest.floor }
-  spec count = min(old @missed + 1, latest.fallback_steps)
-  claim result == @target and @has_taken(old @config, latest)
+  spec wanted = old @waiting else old @config
+  spec floor = if old @mode is :trial(trial_floor) { trial_floor } else { wanted.floor }
+  spec count = min(old @missed + 1, wanted.fallback_steps)
+  claim result == @target and @has_taken(old @config, wanted)
   claim (result - previous).abs() <= limit
-  claim result >= min(lowest, previous + limit)
+  claim result >= min(floor, previous + limit)
   claim @mode
     == if old @mode is :ending_trial and result >= @config.floor { :normal } else { old @mode }
-  claim if reading is some(ammonia) and latest.min_plausible <= ammonia <= latest.max_plausible {
-    @missed == 0 and @has_ramped(previous, paced_aim(latest, lowest, ammonia, previous), limit)
+  claim if reading is some(ammonia) and wanted.min_plausible <= ammonia <= wanted.max_plausible {
+    @missed == 0 and @has_ramped(previous, paced_aim(wanted, floor, ammonia, previous), limit)
   } else {
     (if @config == old @config { @missed == count } else { @keeps_count(count) })
-      and if count <= latest.hold_steps {
-        @has_ramped(previous, min(max(previous, lowest), latest.ceiling), limit)
+      and if count <= wanted.hold_steps {
+        @has_ramped(previous, min(max(previous, floor), wanted.ceiling), limit)
       } else {
-        @has_ramped(previous, latest.safe_default, limit)
+        @has_ramped(previous, wanted.safe_default, limit)
       }
   }
 
@@ -309,19 +312,19 @@ pub fn Basin.end_trial(edit self) {
 fn Basin.has_fallen_back(self) -> Bool { @waiting is none and @missed == @config.fallback_steps }
 
 // Where these settings send the next step, and the count of missing readings after it.
-fn Basin.aim_under(self, config: Config, reading: Int?) -> (Int, Int) {
-  proved require config == (@waiting else @config)
+fn Basin.aim_under(self, wanted: Config, reading: Int?) -> (Int, Int) {
+  proved require wanted == (@waiting else @config)
 
-  floor = floor_under(config, @mode)
-  if config.plausible(reading) is some(ammonia) {
-    return (resting_point(config, floor, ammonia, @target), 0)
+  floor = floor_under(wanted, @mode)
+  if wanted.plausible(reading) is some(ammonia) {
+    return (resting_point(wanted, floor, ammonia, @target), 0)
   }
 
-  missed = min(@missed, config.fallback_steps - 1) + 1
+  missed = min(@missed, wanted.fallback_steps - 1) + 1
 
   // A dead probe mustn't keep the target below a floor that has come back, or hold up a change.
-  if missed <= config.hold_steps { return (@target.clamp(floor, config.ceiling), missed) }
-  (config.safe_default, missed)
+  if missed <= wanted.hold_steps { return (@target.clamp(floor, wanted.ceiling), missed) }
+  (wanted.safe_default, missed)
 }
 
 // The basin that has `config` in force and has been asked for `wanted`, which may be the same.
@@ -346,8 +349,8 @@ fn heading_for(config: Config, wanted: Config, target: Int, mode: Mode, missed: 
   Basin { config: in_force, waiting, target, mode: next_mode, missed: count, seal }
 }
 
-fn floor_under(config: Config, mode: Mode) -> Int {
-  if mode is :trial(floor) { floor } else { config.floor }
+fn floor_under(settings: Config, mode: Mode) -> Int {
+  if mode is :trial(floor) { floor } else { settings.floor }
 }
 
 fn check_change(config: Config, wanted: Config, mode: Mode) fails ConfigError | TrialError {
@@ -355,11 +358,11 @@ fn check_change(config: Config, wanted: Config, mode: Mode) fails ConfigError | 
   if mode is :trial(floor) { check_trial_floor(wanted, floor) }
 }
 
-fn check_trial_floor(config: Config, trial_floor: Int) fails TrialError {
-  proved require config.is_valid()
+fn check_trial_floor(settings: Config, trial_floor: Int) fails TrialError {
+  proved require settings.is_valid()
 
-  if not 0 <= trial_floor < config.floor { fail :bad_trial_floor }
-  lowest = config.lowest_target()
+  if not 0 <= trial_floor < settings.floor { fail :bad_trial_floor }
+  lowest = settings.lowest_target()
   if trial_floor < lowest { fail :too_deep(lowest) }
 }
 
@@ -405,18 +408,18 @@ spec fn Basin.keeps_count(self, missed: Int) -> Bool {
 
 // Where a plausible reading sends `target`: nowhere if it's within the deadband of the line, and
 // otherwise one deadband short of it, but always at least to the edge of the range.
-spec fn paced_aim(config: Config, floor: Int, ammonia: Int, target: Int) -> Int {
-  line = demand(config, floor, ammonia)
-  if ammonia <= config.low_ammonia or ammonia >= config.high_ammonia { return line }
-  short = if (target - line).abs() <= config.deadband {
+spec fn paced_aim(wanted: Config, floor: Int, ammonia: Int, target: Int) -> Int {
+  line = demand(wanted, floor, ammonia)
+  if ammonia <= wanted.low_ammonia or ammonia >= wanted.high_ammonia { return line }
+  short = if (target - line).abs() <= wanted.deadband {
     target
   } else if target < line {
-    line - config.deadband
+    line - wanted.deadband
   } else {
-    line + config.deadband
+    line + wanted.deadband
   }
 
-  max(floor, min(short, config.ceiling))
+  max(floor, min(short, wanted.ceiling))
 }
 
 // Whether the target is as near to `aim` as one step from `previous` could bring it.

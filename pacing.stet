@@ -4,36 +4,38 @@ import ./config { Config }
 
 // Whether `oxygen` is the demand for this much ammonia: flat at each end, and between them the
 // least whole number that isn't below the straight line.
-pub spec fn is_demand(config: Config, floor: Int, ammonia: Int, oxygen: Int) -> Bool {
-  if ammonia <= config.low_ammonia { return oxygen == floor }
-  if ammonia >= config.high_ammonia { return oxygen == config.ceiling }
-  span = config.high_ammonia - config.low_ammonia
-  line = (config.ceiling - floor) * (ammonia - config.low_ammonia)
+pub spec fn is_demand(settings: Config, floor: Int, ammonia: Int, oxygen: Int) -> Bool {
+  if ammonia <= settings.low_ammonia { return oxygen == floor }
+  if ammonia >= settings.high_ammonia { return oxygen == settings.ceiling }
+  span = settings.high_ammonia - settings.low_ammonia
+  line = (settings.ceiling - floor) * (ammonia - settings.low_ammonia)
   (oxygen - floor - 1) * span < line <= (oxygen - floor) * span
 }
 
 // The oxygen that a reading calls for. It's rounded up, to err on the side of more air.
-pub fn demand(config: Config, floor: Int, ammonia: Int) -> Int {
-  proved require config.is_valid() and 0 <= floor <= config.ceiling
-  claim floor <= result <= config.ceiling
-  claim is_demand(config, floor, ammonia, result)
+pub fn demand(settings: Config, floor: Int, ammonia: Int) -> Int {
+  proved require settings.is_valid() and 0 <= floor <= settings.ceiling
+  claim floor <= result <= settings.ceiling
+  claim is_demand(settings, floor, ammonia, result)
 
-  if ammonia <= config.low_ammonia { return floor }
-  if ammonia >= config.high_ammonia { return config.ceiling }
-  span = i128(config.high_ammonia - config.low_ammonia)
-  line = i128(config.ceiling - floor) * i128(ammonia - config.low_ammonia)
+  if ammonia <= settings.low_ammonia { return floor }
+  if ammonia >= settings.high_ammonia { return settings.ceiling }
+  span = i128(settings.high_ammonia - settings.low_ammonia)
+  line = i128(settings.ceiling - floor) * i128(ammonia - settings.low_ammonia)
   floor + Int((line + span - 1) / span)
 }
 
 // Where a lasting reading leaves `target`: as near to where it is as the deadband allows.
-pub fn resting_point(config: Config, floor: Int, ammonia: Int, target: Int) -> Int {
-  proved require config.is_valid() and 0 <= floor <= config.ceiling
+pub fn resting_point(settings: Config, floor: Int, ammonia: Int, target: Int) -> Int {
+  proved require settings.is_valid() and 0 <= floor <= settings.ceiling
 
-  line = demand(config, floor, ammonia)
-  if config.deadband == 0 or not config.low_ammonia < ammonia < config.high_ammonia { return line }
+  line = demand(settings, floor, ammonia)
+  if settings.deadband == 0 or not settings.low_ammonia < ammonia < settings.high_ammonia {
+    return line
+  }
 
   // Resting outside the range would keep an ended trial going, or hold up a change, for ever.
-  ramp(line, target.clamp(floor, config.ceiling), config.deadband)
+  ramp(line, target.clamp(floor, settings.ceiling), settings.deadband)
 }
 
 // Moves from `target` towards `aim`, by no more than `limit`.
@@ -43,7 +45,7 @@ pub fn ramp(target: Int, aim: Int, limit: Int) -> Int {
   if aim >= target { target + min(aim - target, limit) } else { target - min(target - aim, limit) }
 }
 
-pub proof fn demand_never_falls(config: Config, floor: Int, less: Int, more: Int) {
-  require config.is_valid() and 0 <= floor <= config.ceiling and less <= more
-  claim demand(config, floor, less) <= demand(config, floor, more)
+pub proof fn demand_never_falls(settings: Config, floor: Int, less: Int, more: Int) {
+  require settings.is_valid() and 0 <= floor <= settings.ceiling and less <= more
+  claim demand(settings, floor, less) <= demand(settings, floor, more)
 }

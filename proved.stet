@@ -7,30 +7,30 @@ import ./aeration { Basin, Config, ConfigError, Mode, RestoreError, TrialError }
 import ./pacing { demand, demand_never_falls }
 
 pub fn more_ammonia_never_gets_less_oxygen(basin: Basin, less: Int, more: Int) -> Bool {
-  require latest(basin).min_plausible <= less <= more <= latest(basin).max_plausible
+  require wanted_by(basin).min_plausible <= less <= more <= wanted_by(basin).max_plausible
   claim result
 
   var cleaner = copy basin, dirtier = copy basin
-  proof demand_never_falls(latest(basin), latest_floor(basin), less, more)
+  proof demand_never_falls(wanted_by(basin), wanted_floor(basin), less, more)
   cleaner.step(less) <= dirtier.step(more)
 }
 
 // Each pair is a reading for the cleaner basin, and one that's no lower for the dirtier.
 pub fn a_heavier_load_never_falls_behind(basin: Basin, loads: [(Int, Int)]) -> Bool {
   require every load in loads {
-    latest(basin).min_plausible <= load.0 <= load.1 <= latest(basin).max_plausible
+    wanted_by(basin).min_plausible <= load.0 <= load.1 <= wanted_by(basin).max_plausible
   }
 
   claim result
 
   var cleaner = copy basin, dirtier = copy basin
   for (less, more) in loads {
-    invariant latest(cleaner) == latest(basin) and latest(dirtier) == latest(basin)
-    invariant cleaner.config == dirtier.config and latest_floor(cleaner) == latest_floor(dirtier)
+    invariant wanted_by(cleaner) == wanted_by(basin) and wanted_by(dirtier) == wanted_by(basin)
+    invariant cleaner.config == dirtier.config and wanted_floor(cleaner) == wanted_floor(dirtier)
     invariant cleaner.target <= dirtier.target
     invariant if cleaner.waiting is not none { cleaner.target == dirtier.target }
 
-    proof demand_never_falls(latest(basin), latest_floor(cleaner), less, more)
+    proof demand_never_falls(wanted_by(basin), wanted_floor(cleaner), less, more)
     if cleaner.step(less) > dirtier.step(more) { return false }
   }
 
@@ -56,13 +56,13 @@ pub fn the_top_of_the_scale_calls_for_the_ceiling(edit basin: Basin) {
   spec limit = old basin.config.ramp_limit
   claim basin.missed == 0
   claim basin.target
-    == max(old basin.target - limit, min(latest(basin).ceiling, old basin.target + limit))
+    == max(old basin.target - limit, min(wanted_by(basin).ceiling, old basin.target + limit))
 
-  _ = basin.step(latest(basin).max_plausible)
+  _ = basin.step(wanted_by(basin).max_plausible)
 }
 
 pub fn without_a_deadband_a_step_heads_for_the_line(edit basin: Basin, ammonia: Int) {
-  require latest(basin).deadband == 0 and not is_unusable(latest(basin), ammonia)
+  require wanted_by(basin).deadband == 0 and not is_unusable(wanted_by(basin), ammonia)
   spec limit = old basin.config.ramp_limit
   spec line = line_at(old basin, ammonia)
   claim basin.target == max(old basin.target - limit, min(line, old basin.target + limit))
@@ -73,7 +73,7 @@ pub fn without_a_deadband_a_step_heads_for_the_line(edit basin: Basin, ammonia: 
 // This compares the step with that of the same basin, restarted with no deadband.
 pub fn a_deadband_only_shortens_a_step(basin: Basin, ammonia: Int) -> Bool
     fails ConfigError | TrialError | RestoreError {
-  require not is_unusable(latest(basin), ammonia)
+  require not is_unusable(wanted_by(basin), ammonia)
   claim succeeds and result
 
   var banded = copy basin
@@ -83,7 +83,7 @@ pub fn a_deadband_only_shortens_a_step(basin: Basin, ammonia: Int) -> Bool
     basin.missed,
     basin.mode,
     Basin.start_trial,
-    Config { ..latest(basin), deadband: 0 },
+    Config { ..wanted_by(basin), deadband: 0 },
   )
 
   full_step = plain.step(ammonia)
@@ -98,19 +98,19 @@ pub fn a_lasting_reading_settles_near_the_line(
   steps: Size,
   more: Size,
 ) -> Int {
-  require not is_unusable(latest(basin), ammonia)
-  spec wanted = latest(old basin)
+  require not is_unusable(wanted_by(basin), ammonia)
+  spec wanted = wanted_by(old basin)
   spec line = line_at(old basin, ammonia)
   spec distance = (old basin.target - line).abs()
   spec limit = min(old basin.config.ramp_limit, wanted.ramp_limit)
   claim if steps * limit >= distance {
     (result - line).abs() <= wanted.deadband
-      and latest_floor(basin) <= result <= wanted.ceiling
+      and wanted_floor(basin) <= result <= wanted.ceiling
       and basin.target == result
   }
 
   for at in 0..steps {
-    invariant latest(basin) == wanted and latest_floor(basin) == latest_floor(old basin)
+    invariant wanted_by(basin) == wanted and wanted_floor(basin) == wanted_floor(old basin)
     invariant basin.config.ramp_limit >= limit
     invariant is_settled(basin, ammonia) or (basin.target - line).abs() <= distance - at * limit
 
@@ -119,7 +119,7 @@ pub fn a_lasting_reading_settles_near_the_line(
 
   reached = basin.target
   for _ in 0..more {
-    invariant latest(basin) == wanted and latest_floor(basin) == latest_floor(old basin)
+    invariant wanted_by(basin) == wanted and wanted_floor(basin) == wanted_floor(old basin)
     invariant if steps * limit >= distance {
       is_settled(basin, ammonia) and basin.target == reached
     }
@@ -133,13 +133,14 @@ pub fn a_lasting_reading_settles_near_the_line(
 // What the deadband is for: no run of readings that call for about the target makes it hunt.
 pub fn noise_never_moves_the_target(edit basin: Basin, readings: [Int]) {
   require every ammonia in readings {
-    not is_unusable(latest(basin), ammonia) and is_settled(basin, ammonia)
+    not is_unusable(wanted_by(basin), ammonia) and is_settled(basin, ammonia)
   }
 
   claim basin.target == old basin.target
 
   for ammonia in readings {
-    invariant latest(basin) == latest(old basin) and latest_floor(basin) == latest_floor(old basin)
+    invariant wanted_by(basin) == wanted_by(old basin)
+      and wanted_floor(basin) == wanted_floor(old basin)
     invariant basin.target == old basin.target
 
     _ = basin.step(ammonia)
@@ -357,7 +358,7 @@ pub fn new_settings_never_put_off_a_trials_fallback(
 pub fn a_change_takes_the_fewest_steps(edit basin: Basin, readings: [Int?]) {
   require basin.waiting is not none
   spec first = old basin.config
-  spec wanted = latest(old basin)
+  spec wanted = wanted_by(old basin)
   spec distance = distance_to_range(old basin)
   claim if readings.size * first.ramp_limit >= distance {
     basin.config == wanted and basin.waiting is none
@@ -399,7 +400,7 @@ pub fn a_change_never_puts_off_the_fallback(
   var waited = 0
   spec var reach = 0
   for at, reading in readings {
-    invariant latest(basin) == wanted and 0 <= waited <= at
+    invariant wanted_by(basin) == wanted and 0 <= waited <= at
     invariant reach == waited * limit + (at - waited) * wanted.ramp_limit
     invariant if basin.waiting is not none {
       basin.config.ramp_limit == limit
@@ -433,7 +434,7 @@ pub fn an_outage_that_has_fallen_back_gets_no_new_hold(
 
   basin.change_settings(wanted)
   for reading in readings {
-    invariant latest(basin) == wanted and basin.missed >= wanted.hold_steps
+    invariant wanted_by(basin) == wanted and basin.missed >= wanted.hold_steps
 
     left = max((basin.target - wanted.safe_default).abs() - basin.config.ramp_limit, 0)
     if (basin.step(reading) - wanted.safe_default).abs() != left { return false }
@@ -492,19 +493,19 @@ fn refusal_of(calls: fn() fails ConfigError | TrialError | RestoreError) -> Refu
 }
 
 spec fn distance_to_range(basin: Basin) -> Int {
-  max(latest_floor(basin) - basin.target, basin.target - latest(basin).ceiling)
+  max(wanted_floor(basin) - basin.target, basin.target - wanted_by(basin).ceiling)
 }
 
 // Whether the target is in its range, and as near to the line as this reading asks.
 fn is_settled(basin: Basin, ammonia: Int) -> Bool {
-  config = latest(basin)
-  allowed = if config.low_ammonia < ammonia < config.high_ammonia { config.deadband } else { 0 }
-  latest_floor(basin) <= basin.target <= config.ceiling
+  wanted = wanted_by(basin)
+  allowed = if wanted.low_ammonia < ammonia < wanted.high_ammonia { wanted.deadband } else { 0 }
+  wanted_floor(basin) <= basin.target <= wanted.ceiling
     and (basin.target - line_at(basin, ammonia)).abs() <= allowed
 }
 
 fn line_at(basin: Basin, ammonia: Int) -> Int {
-  demand(latest(basin), latest_floor(basin), ammonia)
+  demand(wanted_by(basin), wanted_floor(basin), ammonia)
 }
 
 // What README.md tells a plant that runs no trials to do if it restarts under other settings.
@@ -513,14 +514,14 @@ fn restarted(basin: Basin, config: Config) -> Basin fails ConfigError {
   Basin.new(config, target: nearest, missed: basin.missed)
 }
 
-// The settings that were last accepted, which say where a step aims.
-fn latest(basin: Basin) -> Config { basin.waiting else basin.config }
+// The settings that were last asked for, which say where a step aims.
+fn wanted_by(basin: Basin) -> Config { basin.waiting else basin.config }
 
-fn latest_floor(basin: Basin) -> Int {
-  if basin.mode is :trial(floor) { floor } else { latest(basin).floor }
+fn wanted_floor(basin: Basin) -> Int {
+  if basin.mode is :trial(floor) { floor } else { wanted_by(basin).floor }
 }
 
-fn is_unusable(config: Config, reading: Int?) -> Bool {
+fn is_unusable(settings: Config, reading: Int?) -> Bool {
   ammonia = reading else return true
-  ammonia < config.min_plausible or ammonia > config.max_plausible
+  ammonia < settings.min_plausible or ammonia > settings.max_plausible
 }

@@ -57,8 +57,8 @@ data Model {
   missed: Int = 0,
 }
 
-fn Model.floor(self, config: Config) -> Int {
-  if @mode is :trial(floor) { floor } else { config.floor }
+fn Model.floor(self, settings: Config) -> Int {
+  if @mode is :trial(floor) { floor } else { settings.floor }
 }
 
 fn Model.is_in_range(self) -> Bool { @floor(@wanted) <= @target <= @wanted.ceiling }
