@@ -191,9 +191,7 @@ pub fn Basin.restore(
   if mode is :trial(floor) { check_trial_floor(config, floor) }
   lowest = config.lowest_target()
   if not lowest <= target <= config.ceiling { fail RestoreError.bad_trial_target(lowest) }
-  if mode is :ending_trial and target >= config.floor {
-    return Basin.new(config, target, missed, waiting)
-  }
+  if mode_at(config, target, mode) is :normal { return Basin.new(config, target, missed, waiting) }
 
   if missed < 0 { fail ConfigError.bad_starting_count }
 
@@ -244,7 +242,7 @@ pub fn Basin.step(edit self, reading: Int?) -> Int {
 
   @missed = missed
   @target = ramp(@target, aim, @config.ramp_limit)
-  if @mode is :ending_trial and @target >= @config.floor { @mode = :normal }
+  @mode = mode_at(@config, @target, @mode)
   @seal = Seal.of((@config, @waiting, @target, @mode, @missed))
   if @waiting is some(wanted) { self = heading_for(@config, wanted, @target, @mode, @missed) }
   @target
@@ -305,7 +303,7 @@ pub fn Basin.end_trial(edit self) {
   claim @mode == if @target < @config.floor { :ending_trial } else { :normal }
   claim @config == old @config and @target == old @target and @missed == old @missed
 
-  @mode = if @target < @config.floor { :ending_trial } else { :normal }
+  @mode = mode_at(@config, @target, :ending_trial)
   @seal = Seal.of((@config, @waiting, @target, @mode, @missed))
 }
 
@@ -338,7 +336,7 @@ fn heading_for(config: Config, wanted: Config, target: Int, mode: Mode, missed: 
   waits = not is_in_range and wanted != config
   in_force = if waits { config } else { wanted }
   waiting: Config? = if waits { wanted } else { none }
-  next_mode = if is_in_range and mode is :ending_trial { Mode.normal } else { mode }
+  next_mode = mode_at(in_force, target, mode)
   count = if waits {
     min(missed, wanted.fallback_steps)
   } else {
@@ -347,6 +345,11 @@ fn heading_for(config: Config, wanted: Config, target: Int, mode: Mode, missed: 
 
   seal = Seal.of((in_force, waiting, target, next_mode, count))
   Basin { config: in_force, waiting, target, mode: next_mode, missed: count, seal }
+}
+
+// An ending trial is over once the target has reached the floor that's in force.
+fn mode_at(config: Config, target: Int, mode: Mode) -> Mode {
+  if mode is :ending_trial and target >= config.floor { :normal } else { mode }
 }
 
 fn floor_under(settings: Config, mode: Mode) -> Int {
