@@ -158,7 +158,7 @@ pub fn Basin.new(
   if not config.floor <= first <= config.ceiling { fail :bad_starting_target }
   if missed < 0 { fail :bad_starting_count }
   if waiting is some(wanted) { config.check_successor(wanted) }
-  heading_for(config, waiting else config, first, :normal, missed)
+  build_sealed_basin(config, waiting else config, first, :normal, missed)
 }
 
 // Brings back a basin in any mode, from its saved `target`, `missed`, `mode` and `waiting`. Pass
@@ -203,7 +203,7 @@ pub fn Basin.restore(
   }
 
   if waiting is some(wanted) { check_change(config, wanted, mode) }
-  heading_for(config, waiting else config, target, mode, missed)
+  build_sealed_basin(config, waiting else config, target, mode, missed)
 }
 
 // The floor that's in force: a running trial's own, or else the configured one.
@@ -234,17 +234,19 @@ pub fn Basin.step(edit self, reading: Int?) -> Int {
   }
 
   // A waiting change already says where to aim, though not yet how fast.
-  (aim, missed) = if @waiting is some(wanted) {
-    @aim_under(wanted, reading)
+  (aim, missed) = @aim_for(reading)
+  target = ramp(@target, aim, @config.ramp_limit)
+  if @waiting is some(wanted) {
+    self = build_sealed_basin(@config, wanted, target, @mode, missed)
   } else {
-    @aim_under(@config, reading)
+    // With nothing waiting, the settings stay and the count needs no cut. So for speed, the usual
+    // step doesn't build a new basin.
+    @target = target
+    @missed = missed
+    @mode = mode_at(@config, target, @mode)
+    @seal = Seal.of((@config, @waiting, @target, @mode, @missed))
   }
 
-  @missed = missed
-  @target = ramp(@target, aim, @config.ramp_limit)
-  @mode = mode_at(@config, @target, @mode)
-  @seal = Seal.of((@config, @waiting, @target, @mode, @missed))
-  if @waiting is some(wanted) { self = heading_for(@config, wanted, @target, @mode, @missed) }
   @target
 }
 
@@ -271,7 +273,7 @@ pub fn Basin.change_settings(edit self, wanted: Config) fails ConfigError | Tria
   // The count stopped at fallback_steps, so a longer hold would take a long-dead probe for one that
   // has just failed.
   missed = if @has_fallen_back() { max(@missed, wanted.hold_steps) } else { @missed }
-  self = heading_for(@config, wanted, @target, @mode, missed)
+  self = build_sealed_basin(@config, wanted, @target, @mode, missed)
 }
 
 // Starts a low-oxygen trial, or changes the floor of one that's running. Until it's ended, targets
@@ -309,10 +311,14 @@ pub fn Basin.end_trial(edit self) {
 
 fn Basin.has_fallen_back(self) -> Bool { @waiting is none and @missed == @config.fallback_steps }
 
-// Where these settings send the next step, and the count of missing readings after it.
-fn Basin.aim_under(self, wanted: Config, reading: Int?) -> (Int, Int) {
-  proved require wanted == (@waiting else @config)
+// The settings that were last asked for. They're borrowed, since a copy would slow every step.
+fn Basin.wanted(self) -> read Config {
+  if @waiting is some(wanted) { wanted } else { @config }
+}
 
+// Where this reading sends the next step, and the count of missing readings after it.
+fn Basin.aim_for(self, reading: Int?) -> (Int, Int) {
+  wanted = @wanted()
   floor = floor_under(wanted, @mode)
   if wanted.plausible(reading) is some(ammonia) {
     return (resting_point(wanted, floor, ammonia, @target), 0)
@@ -325,15 +331,22 @@ fn Basin.aim_under(self, wanted: Config, reading: Int?) -> (Int, Int) {
   (wanted.safe_default, missed)
 }
 
-// The basin that has `config` in force and has been asked for `wanted`, which may be the same.
-fn heading_for(config: Config, wanted: Config, target: Int, mode: Mode, missed: Int) -> Basin {
+// Builds and seals the basin that had `config` in force and has been asked for `wanted`, which may
+// be the same. `wanted` waits if it has to and takes effect if not, and the mode and the count are
+// made to suit.
+fn build_sealed_basin(
+  config: Config,
+  wanted: Config,
+  target: Int,
+  mode: Mode,
+  missed: Int,
+) -> Basin {
   proved require config.is_valid() and accepts_change(config, wanted, mode) and missed >= 0
   proved require fits(config, target, mode)
     or (wanted != config and not must_wait(config, wanted, target, mode))
   claim result.keeps_count(missed)
 
-  is_in_range = floor_under(wanted, mode) <= target <= wanted.ceiling
-  waits = not is_in_range and wanted != config
+  waits = has_to_wait(config, wanted, target, mode)
   in_force = if waits { config } else { wanted }
   waiting: Config? = if waits { wanted } else { none }
   next_mode = mode_at(in_force, target, mode)
@@ -345,6 +358,12 @@ fn heading_for(config: Config, wanted: Config, target: Int, mode: Mode, missed: 
 
   seal = Seal.of((in_force, waiting, target, next_mode, count))
   Basin { config: in_force, waiting, target, mode: next_mode, missed: count, seal }
+}
+
+// A change waits until the target is in its range. Asking for the settings in force is no change.
+fn has_to_wait(config: Config, wanted: Config, target: Int, mode: Mode) -> Bool {
+  is_in_range = floor_under(wanted, mode) <= target <= wanted.ceiling
+  not is_in_range and wanted != config
 }
 
 // An ending trial is over once the target has reached the floor that's in force.
@@ -369,14 +388,12 @@ fn check_trial_floor(settings: Config, trial_floor: Int) fails TrialError {
   if trial_floor < lowest { fail :too_deep(lowest) }
 }
 
-// Whether a basin may have this target and mode while these settings are in force.
+// Whether a basin may be built from this target and mode while these settings are in force.
 spec fn fits(config: Config, target: Int, mode: Mode) -> Bool {
-  match mode {
-    :normal => config.floor <= target <= config.ceiling
-    :trial(floor) => config.allows_trial(floor)
-      and (config.floor <= target <= config.ceiling or config.allows_trial(target))
-    :ending_trial => config.allows_trial(target)
-  }
+  is_good_floor = if mode is :trial(floor) { config.allows_trial(floor) } else { true }
+  is_good_floor
+    and (config.floor <= target <= config.ceiling
+      or (mode is not :normal and config.allows_trial(target)))
 }
 
 spec fn accepts_change(config: Config, wanted: Config, mode: Mode) -> Bool {

@@ -30,6 +30,8 @@ pub fn resting_point(settings: Config, floor: Int, ammonia: Int, target: Int) ->
   proved require settings.is_valid() and 0 <= floor <= settings.ceiling
 
   line = demand(settings, floor, ammonia)
+
+  // The test for a deadband of 0 changes no answer. It's for speed, to skip the arithmetic below.
   if settings.deadband == 0 or not settings.low_ammonia < ammonia < settings.high_ammonia {
     return line
   }

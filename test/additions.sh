@@ -56,7 +56,7 @@ is_unproved 'pub fn added(edit basin: Basin) { basin.waiting = none }'
 
 # A seal of its own doesn't help, and nor does the helper that seals a basin for a change.
 is_another_route 'pub fn added(basin: Basin) -> Basin {
-  heading_for(basin.config, basin.config, basin.config.ceiling, :normal, 0)
+  build_sealed_basin(basin.config, basin.config, basin.config.ceiling, :normal, 0)
 }'
 is_another_route 'pub fn added(config: Config) -> Basin {
   waiting: Config? = none
@@ -74,7 +74,7 @@ is_unproved "$(method '@missed = 0')"
 is_unproved "$(method '@config.min_plausible = Int.min_value()')"
 
 # Nor can it drop a waiting change, even with the count cut to suit.
-is_unproved "$(method 'self = heading_for(@config, @config, @target, @mode, @missed)')"
+is_unproved "$(method 'self = build_sealed_basin(@config, @config, @target, @mode, @missed)')"
 
 # Nor can it deepen a trial, or resume one that was ended.
 is_unproved "$(method 'if @mode is :trial(_) and @config.safe_default <= @config.ramp_limit { @mode = :trial(0) }')"
