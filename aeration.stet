@@ -155,8 +155,8 @@ pub fn Basin.new(
 
   config.validate()
   first = target else config.safe_default
-  if not config.floor <= first <= config.ceiling { fail :bad_starting_target }
-  if missed < 0 { fail :bad_starting_count }
+  check_target(config, first)
+  check_count(missed)
   if waiting is some(wanted) { config.check_successor(wanted) }
   build_sealed_basin(config, waiting else config, first, :normal, missed)
 }
@@ -185,21 +185,13 @@ pub fn Basin.restore(
       == if mode is :ending_trial and target >= result.config.floor { :normal } else { mode }
   }
 
-  if mode is :normal { return Basin.new(config, target, missed, waiting) }
-
-  var scratch = Basin.new(config)
+  // The first of these to find a fault gives the refusal.
+  config.validate()
   if mode is :trial(floor) { check_trial_floor(config, floor) }
-  lowest = config.lowest_target()
-  if not lowest <= target <= config.ceiling { fail RestoreError.bad_trial_target(lowest) }
-  if mode_at(config, target, mode) is :normal { return Basin.new(config, target, missed, waiting) }
-
-  if missed < 0 { fail ConfigError.bad_starting_count }
-
-  // Any function could have been passed, so it has to show that it can start a trial this deep.
-  depth = if mode is :trial(floor) { min(floor, target) } else { target }
-  start_trial(edit scratch, depth)
-  if scratch.config != config or scratch.mode != :trial(depth) {
-    fail RestoreError.trial_not_started
+  if mode is :normal { check_target(config, target) } else { check_trial_target(config, target) }
+  check_count(missed)
+  if mode_at(config, target, mode) is not :normal {
+    check_starts_trial(start_trial, config, min(floor_under(config, mode), target))
   }
 
   if waiting is some(wanted) { check_change(config, wanted, mode) }
@@ -386,6 +378,34 @@ fn check_trial_floor(settings: Config, trial_floor: Int) fails TrialError {
   if not 0 <= trial_floor < settings.floor { fail :bad_trial_floor }
   lowest = settings.lowest_target()
   if trial_floor < lowest { fail :too_deep(lowest) }
+}
+
+fn check_target(config: Config, target: Int) fails ConfigError {
+  if not config.floor <= target <= config.ceiling { fail :bad_starting_target }
+}
+
+fn check_trial_target(config: Config, target: Int) fails RestoreError {
+  proved require config.is_valid()
+
+  lowest = config.lowest_target()
+  if not lowest <= target <= config.ceiling { fail :bad_trial_target(lowest) }
+}
+
+fn check_count(missed: Int) fails ConfigError {
+  if missed < 0 { fail :bad_starting_count }
+}
+
+// Any function could have been passed to `restore`, so it has to show, on a basin that's then
+// thrown away, that it can start a trial this deep.
+fn check_starts_trial(start_trial: fn(edit Basin, Int) fails TrialError, config: Config, depth: Int)
+    fails TrialError | RestoreError {
+  proved require config.is_valid()
+
+  var scratch = build_sealed_basin(config, config, config.safe_default, :normal, 0)
+  start_trial(edit scratch, depth)
+  if scratch.config != config or scratch.mode != :trial(depth) {
+    fail RestoreError.trial_not_started
+  }
 }
 
 // Whether a basin may be built from this target and mode while these settings are in force.
