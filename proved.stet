@@ -51,7 +51,8 @@ pub fn a_peak_load_reaches_the_ceiling(edit basin: Basin, readings: [Int]) {
   for ammonia in readings { _ = basin.step(ammonia) }
 }
 
-// No accepted settings put the ceiling out of reach, so the rule above is never an empty one.
+// No accepted settings put the ceiling out of reach, so a_peak_load_reaches_the_ceiling is never an
+// empty rule.
 pub fn the_top_of_the_scale_calls_for_the_ceiling(edit basin: Basin) {
   spec limit = old basin.config.ramp_limit
   claim basin.missed == 0
@@ -317,35 +318,26 @@ pub fn restarts_never_put_off_the_fallback(edit basin: Basin, readings: [Int?]) 
   }
 }
 
-// Missing readings from before the change still count, so only the ramp limit can make it late.
-pub fn new_settings_never_put_off_the_fallback(edit basin: Basin, config: Config, readings: [Int?])
-    fails ConfigError {
-  require every reading in readings { is_unusable(config, reading) }
-  spec is_due = old basin.missed + readings.size >= config.fallback_steps
-  spec is_in_reach = config.reaches_default(old basin.target, readings.size)
-  claim succeeds == config.is_valid()
-  claim if succeeds and is_due and is_in_reach { basin.target == config.safe_default }
-
-  basin = restarted(basin, config)
-  carried = basin.missed
-  for at, reading in readings {
-    invariant basin.config == config and basin.missed >= min(carried + at, config.fallback_steps)
-
-    _ = basin.step(reading)
-  }
-}
-
-pub fn new_settings_never_put_off_a_trials_fallback(
+// Missing readings from before the restart still count, so only the ramp limit can make it late.
+// The restart is by `Basin.restore`, in the same mode, or else by `Basin.new`.
+pub fn a_restart_under_new_settings_never_puts_off_the_fallback(
   edit basin: Basin,
   config: Config,
+  is_by_restore: Bool,
   readings: [Int?],
 ) fails ConfigError | TrialError | RestoreError {
   require every reading in readings { is_unusable(config, reading) }
   spec is_due = old basin.missed + readings.size >= config.fallback_steps
   spec is_in_reach = config.reaches_default(old basin.target, readings.size)
+  claim if not is_by_restore { succeeds == config.is_valid() }
   claim if succeeds and is_due and is_in_reach { basin.target == config.safe_default }
 
-  basin = Basin.restore(config, basin.target, basin.missed, basin.mode, Basin.start_trial)
+  basin = if is_by_restore {
+    Basin.restore(config, basin.target, basin.missed, basin.mode, Basin.start_trial)
+  } else {
+    restarted(basin, config)
+  }
+
   carried = basin.missed
   for at, reading in readings {
     invariant basin.config == config and basin.missed >= min(carried + at, config.fallback_steps)
@@ -380,7 +372,8 @@ pub fn a_change_takes_the_fewest_steps(edit basin: Basin, readings: [Int?]) {
 }
 
 // Missing readings from before the change still count, so only the ramp limits can make it late.
-// This returns the number of steps that had the old limit, which the rule above pins down.
+// This returns the number of steps that had the old limit, which a_change_takes_the_fewest_steps
+// pins down.
 pub fn a_change_never_puts_off_the_fallback(
   edit basin: Basin,
   wanted: Config,
@@ -421,8 +414,9 @@ pub fn a_change_never_puts_off_the_fallback(
   waited
 }
 
-// The count stops at fallback_steps, so the rule above can't tell how long a probe has been dead.
-// Whatever the new hold, each step has to get a whole ramp limit nearer to the new safe default.
+// The count stops at fallback_steps, so a_change_never_puts_off_the_fallback can't tell how long a
+// probe has been dead. This says that whatever the new hold, each step has to get a whole ramp
+// limit nearer to the new safe default.
 pub fn an_outage_that_has_fallen_back_gets_no_new_hold(
   edit basin: Basin,
   wanted: Config,
