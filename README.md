@@ -417,7 +417,7 @@ may call them as any code may, so it could step twice, replace the basin or star
 - Any code can replace a basin with a new one, a restored one or an earlier copy. The ramp limit
   doesn't cover that jump, and the count of missing readings is then that basin's.
 - `stet prove` says that the claims about `restore` hold only for the functions that this package
-  passes to it. So proved.stet passes one that may fail or leave any basin at all, which stands for
+  passes to it. So proved/trials.stet passes one that may fail or leave any basin at all, which stands for
   any that you could pass.
 - Saving is up to you, and `restore` can't tell whether what it's given is stale.
 - Where trials are allowed at all, any module or package that's handed a basin in a trial can copy

@@ -7,7 +7,7 @@ package=$PWD
 work=$(mktemp -d)
 trap 'rm -rf "$work"' EXIT
 cd "$work"
-cp "$package"/*.stet .
+cp -R "$package"/*.stet "$package/proved" .
 cp aeration.stet base
 
 # Proves the package with the function $1 added to it.
