@@ -3,7 +3,7 @@
 part of proved
 
 // What README.md tells a plant that runs no trials to do if it restarts under other settings.
-fn restarted(basin: Basin, config: Config) -> Basin fails ConfigError {
+fn restarted_in_range(basin: Basin, config: Config) -> Basin fails ConfigError {
   nearest = min(max(basin.target, config.floor), config.ceiling)
   Basin.new(config, target: nearest, missed: basin.missed)
 }
@@ -53,7 +53,7 @@ pub fn restarts_never_put_off_the_fallback(edit basin: Basin, readings: [Int?]) 
     invariant basin.config == old basin.config and basin.waiting is none
     invariant basin.missed >= min(old basin.missed + at, basin.config.fallback_steps)
 
-    basin = restarted(basin, basin.config)
+    basin = restarted_in_range(basin, basin.config)
     _ = basin.step(reading)
   }
 }
@@ -75,7 +75,7 @@ pub fn a_restart_under_new_settings_never_puts_off_the_fallback(
   basin = if is_by_restore {
     Basin.restore(config, basin.target, basin.missed, basin.mode, Basin.start_trial)
   } else {
-    restarted(basin, config)
+    restarted_in_range(basin, config)
   }
 
   carried = basin.missed

@@ -1,7 +1,7 @@
 // Changes of settings in a running basin, and restarts while one waits.
 
 import aeration { Basin, Config, Mode }
-import ./plant { gentle, hundreds, one_blower_out, step, winter }
+import ./plant { gentle, hundreds, one_blower_out, restored, step, targets, winter }
 
 // A basin under the gentle settings that has just been asked for others.
 fn asked(wanted: Config, target: Int, missed: Int = 0) -> Basin {
@@ -11,17 +11,7 @@ fn asked(wanted: Config, target: Int, missed: Int = 0) -> Basin {
   basin
 }
 
-fn in_a_trial(target: Int, floor: Int = 400) -> Basin {
-  Basin.restore(gentle, target, 0, :trial(floor), Basin.start_trial)
-}
-
-fn restored(mode: Mode, target: Int, missed: Int, waiting: Config) -> Basin {
-  Basin.restore(gentle, target, missed, mode, Basin.start_trial, waiting)
-}
-
-fn targets(edit basin: Basin, readings: [Int?]) -> List<Int> {
-  readings.map(reading => step(edit basin, reading))
-}
+fn in_a_trial(target: Int, floor: Int = 400) -> Basin { restored(gentle, :trial(floor), target) }
 
 // Gives the same reading until the waiting change takes effect, and returns the targets.
 fn wait_out(edit basin: Basin, reading: Int?) -> List<Int> {
@@ -233,35 +223,42 @@ test "basins that differ in what's waiting aren't equal" {
 
 test "a restart in a wait only cuts the count to the new fallback_steps" {
   mode: Mode = each(:normal, :trial(400))
-  patient = Config { ..one_blower_out, fallback_steps: 40 }
-  expect restored(mode, 3_000, 30, patient).missed == 30
-  expect restored(mode, 3_000, Int.max_value(), patient).missed == 40
+  later_fallback = Config { ..one_blower_out, fallback_steps: 40 }
+  expect restored(gentle, mode, 3_000, 30, later_fallback).missed == 30
+  expect restored(gentle, mode, 3_000, Int.max_value(), later_fallback).missed == 40
 }
 
 test "a restart in a wait is refused as the restart, and then the change, would be" {
   bad = Config { ..gentle, ceiling: 1_900 }
   far = Config { ..gentle, floor: 300, ceiling: 1_000, safe_default: 500 }
   expect Basin.new(Config { ..gentle, ramp_limit: 0 }, waiting: bad) fails :bad_ramp_limit
-  expect restored(:normal, 3_200, -1, each(bad, winter)) fails :bad_starting_target
-  expect restored(:trial(1_500), 3_200, -1, bad) fails :bad_trial_floor
-  expect restored(:trial(400), 3_200, -1, bad) fails :bad_trial_target(0)
+  expect restored(gentle, :normal, 3_200, -1, each(bad, winter)) fails :bad_starting_target
+  expect restored(gentle, :trial(1_500), 3_200, -1, bad) fails :bad_trial_floor
+  expect restored(gentle, :trial(400), 3_200, -1, bad) fails :bad_trial_target(0)
 
   mode: Mode = each(:normal, :trial(400), :ending_trial)
   target = if mode is :normal { 1_500 } else { each(400, 1_500) }
-  expect restored(mode, target, -1, bad) fails :bad_starting_count
-  expect restored(mode, target, 0, bad) fails :bad_safe_default
-  expect restored(mode, target, 0, far) fails :no_shared_value
-  expect restored(:trial(400), target, 0, Config { ..gentle, floor: 400 }) fails :bad_trial_floor
-  expect restored(:trial(400), target, 0, Config { ..gentle, fallback_steps: 15 }) fails :too_deep(
-    800
-  )
+  expect restored(gentle, mode, target, -1, bad) fails :bad_starting_count
+  expect restored(gentle, mode, target, 0, bad) fails :bad_safe_default
+  expect restored(gentle, mode, target, 0, far) fails :no_shared_value
+  expect restored(gentle, :trial(400), target, 0, Config {
+    ..gentle,
+    floor: 400,
+  }) fails :bad_trial_floor
+
+  expect restored(gentle, :trial(400), target, 0, Config {
+    ..gentle,
+    fallback_steps: 15,
+  }) fails :too_deep(800)
 }
 
 test "restored settings that needn't wait take effect, and only they cut the count" {
-  expect restored(:normal, 2_500, 24, winter) == Basin.new(winter, target: 2_500, missed: 24)
-  expect restored(:normal, 2_500, 24, gentle) == Basin.new(gentle, target: 2_500, missed: 19)
+  expect restored(gentle, :normal, 2_500, 24, winter)
+    == Basin.new(winter, target: 2_500, missed: 24)
+  expect restored(gentle, :normal, 2_500, 24, gentle)
+    == Basin.new(gentle, target: 2_500, missed: 19)
   lower = Config { ..gentle, floor: 400 }
-  expect restored(:ending_trial, 400, 0, lower) == Basin.new(lower, target: 400)
+  expect restored(gentle, :ending_trial, 400, 0, lower) == Basin.new(lower, target: 400)
 }
 
 test "waiting settings don't excuse a restart from starting its trial" {
@@ -323,7 +320,7 @@ test "a trial that's ended above the floor is over at once, while the change sti
 }
 
 test "a restart in a trial, an outage and a wait carries on with all three" {
-  var basin = restored(:trial(900), 400, 30, winter)
+  var basin = restored(gentle, :trial(900), 400, 30, winter)
   expect basin.missed == 24
   expect wait_out(edit basin, none) == hundreds(500, 900)
   expect basin.config == winter and basin.missed == 8

@@ -2,16 +2,11 @@
 
 import aeration { Basin, Config, Mode }
 import json { Json }
-import ./plant { gentle, step }
+import ./plant { gentle, step, targets }
 
 const steady = Config { ..gentle, deadband: 50 }
 
 data Saved is Json { config: Config, waiting: Config?, target: Int, missed: Int }
-
-// Each step is also taken by a basin that's restarted first.
-fn targets(edit basin: Basin, readings: [Int?]) -> List<Int> {
-  readings.map(reading => step(edit basin, reading))
-}
 
 test "noise within the deadband doesn't move the target" {
   noise: List<Int?> = [2_060, 1_940, 2_100, 1_900, 2_101, 1_900]

@@ -4,11 +4,10 @@ import aeration { Basin, Config }
 import ./plant { gentle, step }
 
 // These give more air in an outage, after a longer hold than the gentle settings ever count to.
-const patient = Config { ..gentle, safe_default: 2_800, hold_steps: 60, fallback_steps: 80 }
-const patient_and_higher = Config { ..patient, floor: 2_200 }
+const long_hold = Config { ..gentle, safe_default: 2_800, hold_steps: 60, fallback_steps: 80 }
+const long_hold_and_higher = Config { ..long_hold, floor: 2_200 }
 
-// Gives this many missing readings, and returns the targets. Each step is also tried after a
-// restart.
+// Gives this many missing readings, and returns the targets.
 fn outage(edit basin: Basin, readings: Size) -> List<Int> {
   List.filled_by(readings, _ => step(edit basin, none))
 }
@@ -28,8 +27,8 @@ fn after_outage_in_a_trial(floor: Int) -> Basin {
 
 test "an outage that has fallen back heads straight for a new safe default" {
   var basin = after_outage(each(24, 1_000))
-  basin.change_settings(patient)
-  expect basin.config == patient and (basin.target, basin.missed) == (2_000, 60)
+  basin.change_settings(long_hold)
+  expect basin.config == long_hold and (basin.target, basin.missed) == (2_000, 60)
   for number in 1..=9 {
     expect step(edit basin, none) == min(2_000 + 100 * number, 2_800)
     expect basin.missed == 60 + number
@@ -38,7 +37,7 @@ test "an outage that has fallen back heads straight for a new safe default" {
 
 test "a change just before the fallback goes by the count, and holds again" {
   var basin = after_outage(23)
-  basin.change_settings(patient)
+  basin.change_settings(long_hold)
   expect basin.missed == 23
   expect outage(edit basin, 37) == [2_000; 37]
   expect step(edit basin, none) == 2_100
@@ -46,24 +45,24 @@ test "a change just before the fallback goes by the count, and holds again" {
 
 test "a count that's already past the new hold isn't raised" {
   var basin = after_outage(1_000)
-  basin.change_settings(Config { ..patient, hold_steps: 3 })
+  basin.change_settings(Config { ..long_hold, hold_steps: 3 })
   expect basin.missed == 24
   expect step(edit basin, none) == 2_100 and basin.missed == 25
 }
 
 test "a change that waits gives no new hold either" {
   var basin = after_outage(1_000)
-  basin.change_settings(patient_and_higher)
-  expect basin.waiting == patient_and_higher and basin.missed == 60
+  basin.change_settings(long_hold_and_higher)
+  expect basin.waiting == long_hold_and_higher and basin.missed == 60
   for number in 1..=8 {
     expect step(edit basin, none) == 2_000 + 100 * number and basin.missed == 60 + number
-    expect (basin.config == patient_and_higher) == (number >= 2)
+    expect (basin.config == long_hold_and_higher) == (number >= 2)
   }
 }
 
 test "canceling a change cuts the count that it raised" {
   var basin = after_outage(1_000)
-  basin.change_settings(patient_and_higher)
+  basin.change_settings(long_hold_and_higher)
   expect step(edit basin, none) == 2_100
   basin.change_settings(gentle)
   expect basin.missed == 23
@@ -74,14 +73,14 @@ test "while a change waits, the outage hasn't fallen back, whatever its count" {
   var basin = after_outage(1_000)
   basin.change_settings(Config { ..gentle, floor: 2_200, safe_default: 2_800 })
   expect basin.waiting is not none and basin.missed == 24
-  basin.change_settings(patient)
+  basin.change_settings(long_hold)
   expect basin.missed == 24 and step(edit basin, none) == 2_000
 }
 
 test "a second change goes by the count, until the outage has fallen back again" {
   var basin = after_outage(1_000)
-  basin.change_settings(patient)
-  basin.change_settings(Config { ..patient, hold_steps: 70, fallback_steps: 90 })
+  basin.change_settings(long_hold)
+  basin.change_settings(Config { ..long_hold, hold_steps: 70, fallback_steps: 90 })
   expect outage(edit basin, 10) == [2_000; 10]
   expect step(edit basin, none) == 2_100
 
@@ -92,20 +91,20 @@ test "a second change goes by the count, until the outage has fallen back again"
 
 test "a trial gets no new hold, and goes on" {
   var basin = after_outage_in_a_trial(800)
-  basin.change_settings(patient)
+  basin.change_settings(long_hold)
   expect outage(edit basin, 8) == [2_100, 2_200, 2_300, 2_400, 2_500, 2_600, 2_700, 2_800]
   expect basin.mode == :trial(800)
 }
 
 test "a refused change doesn't raise the count" {
   var basin = after_outage_in_a_trial(400)
-  expect basin.change_settings(patient) fails :too_deep(800)
+  expect basin.change_settings(long_hold) fails :too_deep(800)
   expect basin.missed == 24
 }
 
 test "the next outage has its whole hold" {
   var basin = after_outage(1_000)
-  basin.change_settings(patient)
+  basin.change_settings(long_hold)
   expect outage(edit basin, 2) == [2_100, 2_200]
   expect step(edit basin, 2_400) == 2_200 and basin.missed == 0
   expect outage(edit basin, 60) == [2_200; 60]
@@ -113,11 +112,11 @@ test "the next outage has its whole hold" {
 }
 
 test "a restart never raises the count" {
-  expect Basin.new(gentle, 2_000, 24, each(patient, patient_and_higher)).missed == 24
-  waiting = each(patient, patient_and_higher)
+  expect Basin.new(gentle, 2_000, 24, each(long_hold, long_hold_and_higher)).missed == 24
+  waiting = each(long_hold, long_hold_and_higher)
   expect Basin.restore(gentle, 2_000, 24, :trial(800), Basin.start_trial, waiting).missed == 24
 
-  var basin = Basin.new(patient, target: 2_000, missed: 24)
+  var basin = Basin.new(long_hold, target: 2_000, missed: 24)
   expect basin.missed == 24
   expect outage(edit basin, 36) == [2_000; 36]
   expect step(edit basin, none) == 2_100
@@ -125,7 +124,7 @@ test "a restart never raises the count" {
 
 test "a restart under the old settings, and then a change, gives no new hold" {
   var basin = Basin.new(gentle, target: 2_000, missed: 24)
-  basin.change_settings(patient)
+  basin.change_settings(long_hold)
   expect step(edit basin, none) == 2_100
 }
 
@@ -133,7 +132,7 @@ test "the longest hold is skipped without overflow" {
   most = Int.max_value()
   var basin = after_outage(24)
   basin.change_settings(Config {
-    ..patient,
+    ..long_hold,
     ramp_limit: most,
     hold_steps: most - 1,
     fallback_steps: most,
@@ -146,7 +145,7 @@ test "the longest hold is skipped without overflow" {
 test "a longer scale ends an outage whose readings were above the old one" {
   var basin = Basin.new(gentle)
   expect List.filled_by(24, _ => step(edit basin, 55_000)) == [2_000; 24] and basin.missed == 24
-  basin.change_settings(Config { ..patient, max_plausible: 60_000 })
+  basin.change_settings(Config { ..long_hold, max_plausible: 60_000 })
   expect basin.missed == 60
   expect step(edit basin, 55_000) == 2_100 and basin.missed == 0
 }

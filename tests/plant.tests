@@ -1,7 +1,9 @@
-import aeration { Basin, Config }
+// The settings and helpers that the other files share.
 
-// The settings that the example tests share. The target rises by 1 for every 2 of ammonia, and the
-// ramp needs 4 of the 5 steps after the hold to take it from the floor to the safe default.
+import aeration { Basin, Config, Mode }
+
+// The target rises by 1 for every 2 of ammonia, and the ramp needs 4 of the 5 steps after the hold
+// to take it from the floor to the safe default.
 pub const typical = Config {
   floor: 1_000,
   ceiling: 3_000,
@@ -36,17 +38,37 @@ pub fn hundreds(first: Int, last: Int) -> List<Int> {
   List.filled_by((last - first).abs() / 100 + 1, at => first + 100 * at * (last - first).sign())
 }
 
-// Takes a step for each reading, and returns the targets.
-pub fn targets(edit basin: Basin, readings: [Int?]) -> List<Int> {
-  readings.map(reading => basin.step(reading))
+// The basin that `Basin.restore` makes of these values.
+pub fn restored(
+  config: Config,
+  mode: Mode,
+  target: Int,
+  missed: Int = 0,
+  waiting: Config? = none,
+) -> Basin {
+  Basin.restore(config, target, missed, mode, Basin.start_trial, waiting)
 }
 
-// Takes a step, and expects the very same of a basin that's restarted first.
+// This basin after a restart, with everything saved and passed back as README.md says.
+pub fn restarted(basin: Basin) -> Basin {
+  restored(basin.config, basin.mode, basin.target, basin.missed, basin.waiting)
+}
+
+// Takes a step, and expects the very same of a twin that's restarted first.
 pub fn step(edit basin: Basin, reading: Int?) -> Int {
-  Basin { config, waiting, target, mode, missed, .. } = copy basin
-  var restarted = Basin.restore(config, target, missed, mode, Basin.start_trial, waiting)
-  expect restarted == basin
-  if mode is :normal { expect Basin.new(config, target, missed, waiting) == basin }
-  expect restarted.step(reading) == basin.step(reading) and restarted == basin
-  basin.target
+  var twin = restarted(basin)
+  expect twin == basin
+  if basin.mode is :normal {
+    expect Basin.new(basin.config, basin.target, basin.missed, basin.waiting) == basin
+  }
+
+  target = basin.step(reading)
+  expect target == basin.target
+  expect twin.step(reading) == target and twin == basin
+  target
+}
+
+// Calls `step` for each reading, and returns the targets.
+pub fn targets(edit basin: Basin, readings: [Int?]) -> List<Int> {
+  readings.map(reading => step(edit basin, reading))
 }

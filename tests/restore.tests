@@ -1,19 +1,10 @@
 // Restarts in a trial. Those outside one are in restart.tests.
 
 import aeration { Basin, Config, Mode }
-import ./plant { gentle, targets }
+import ./plant { gentle, restarted, restored, targets }
 
 // An outage has time to ramp to the safe default from 800, and no lower.
 const hurried = Config { ..gentle, fallback_steps: 15 }
-
-fn restored(config: Config, mode: Mode, target: Int, missed: Int = 0) -> Basin {
-  Basin.restore(config, target, missed, mode, Basin.start_trial)
-}
-
-// What README.md says to do after a restart.
-fn restarted(basin: Basin) -> Basin {
-  restored(basin.config, basin.mode, basin.target, basin.missed)
-}
 
 fn deep_in_a_trial() -> Basin {
   var basin = Basin.new(gentle)

@@ -2,10 +2,10 @@ import aeration { Basin, Config }
 import ./plant { gentle, hundreds, targets, typical }
 
 // These settings give an outage time to ramp all the way up from 0.
-const patient = Config { ..typical, fallback_steps: 10 }
+const unhurried = Config { ..typical, fallback_steps: 10 }
 
 fn without_oxygen() -> Basin {
-  var basin = Basin.new(patient, target: 1_000)
+  var basin = Basin.new(unhurried, target: 1_000)
   basin.start_trial(0)
   expect targets(edit basin, [0; 3]) == [600, 200, 0]
   basin
