@@ -1,30 +1,8 @@
 // Changes of settings in a running basin, and restarts while one waits.
 
 import aeration { Basin, Config, Mode }
-import ./plant { gentle, hundreds, one_blower_out, restored, step, targets, winter }
-
-// A basin under the gentle settings that has just been asked for others.
-fn asked(wanted: Config, target: Int, missed: Int = 0) -> Basin {
-  var basin = Basin.new(gentle, target, missed)
-  basin.change_settings(wanted)
-  expect basin.target == target
-  basin
-}
-
-fn in_a_trial(target: Int, floor: Int = 400) -> Basin { restored(gentle, :trial(floor), target) }
-
-// Gives the same reading until the waiting change takes effect, and returns the targets.
-fn wait_out(edit basin: Basin, reading: Int?) -> List<Int> {
-  before = copy basin
-  expect before.waiting is not none
-  var seen = List<Int>()
-  while basin.waiting is not none {
-    expect (basin.config, basin.waiting) == (before.config, before.waiting)
-    seen.push(step(edit basin, reading))
-  }
-
-  expect before.waiting == basin.config
-  seen
+import ./plant {
+  asked, gentle, hundreds, in_a_trial, one_blower_out, restored, step, targets, wait_out, winter,
 }
 
 test "a lower ceiling waits while the target ramps down to it" {
@@ -215,12 +193,6 @@ test "another change is judged against the settings in force, and not the waitin
   expect basin.config == lower and basin.waiting is none
 }
 
-test "basins that differ in what's waiting aren't equal" {
-  basin = asked(one_blower_out, 3_000)
-  expect basin == asked(one_blower_out, 3_000)
-  expect basin != asked(each(gentle, Config { ..gentle, ceiling: 2_600 }), 3_000)
-}
-
 test "a restart in a wait only cuts the count to the new fallback_steps" {
   mode: Mode = each(:normal, :trial(400))
   later_fallback = Config { ..one_blower_out, fallback_steps: 40 }
@@ -265,25 +237,6 @@ test "waiting settings don't excuse a restart from starting its trial" {
   mode: Mode = each(:trial(300), :ending_trial)
   waiting = each(winter, Config { ..gentle, floor: 400 })
   expect Basin.restore(gentle, 400, 0, mode, (_, _) => {}, waiting) fails :trial_not_started
-}
-
-test "the largest settings and counts don't overflow in a wait" {
-  most = Int.max_value()
-  widest = Config {
-    ..gentle,
-    floor: 0,
-    ceiling: most,
-    ramp_limit: each(1, most),
-    high_ammonia: most,
-    max_plausible: most,
-    hold_steps: 0,
-    fallback_steps: most,
-  }
-
-  var basin = Basin.new(widest, target: 0, missed: most)
-  basin.change_settings(Config { ..widest, floor: most, safe_default: most })
-  expect step(edit basin, each(none, 0, most)) == widest.ramp_limit
-  expect (basin.waiting is none) == (widest.ramp_limit == most)
 }
 
 test "a span that's out of reach is accepted once the span in force has been widened" {

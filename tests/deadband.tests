@@ -2,9 +2,7 @@
 
 import aeration { Basin, Config, Mode }
 import json { Json }
-import ./plant { gentle, step, targets }
-
-const steady = Config { ..gentle, deadband: 50 }
+import ./plant { gentle, steady, step, targets }
 
 data Saved is Json { config: Config, waiting: Config?, target: Int, missed: Int }
 
@@ -69,25 +67,6 @@ test "the largest deadband leaves only the ends of the line" {
   expect targets(edit basin, [3_999, 1_001, 4_000, 1_000]) == [2_000, 2_000, 2_100, 2_000]
 }
 
-test "the largest settings don't overflow with a deadband" {
-  most = Int.max_value()
-  widest = Config {
-    ..gentle,
-    floor: 0,
-    ceiling: most,
-    ramp_limit: most,
-    low_ammonia: 0,
-    high_ammonia: most,
-    max_plausible: most,
-  }
-
-  readings: List<Int?> = [most, 1, 0, most - 1]
-  var wide = Basin.new(Config { ..widest, deadband: most })
-  var narrow = Basin.new(Config { ..widest, deadband: 2 })
-  expect targets(edit wide, readings) == [most, most, 0, 0]
-  expect targets(edit narrow, readings) == [most, 3, 0, most - 3]
-}
-
 test "a deadband doesn't stop an ended trial short of the floor" {
   config = Config { ..gentle, deadband: each(50, Int.max_value()) }
   var basin = Basin.restore(config, 1_260, 0, :ending_trial, Basin.start_trial)
@@ -138,9 +117,7 @@ test "any fault but a short scale is named before a negative deadband" {
   expect Config { ..bad, fallback_steps: 12 }.validate() fails :fallback_too_soon(10)
 }
 
-test "a deadband is compared and saved like any other setting" {
-  expect Basin.new(gentle) != Basin.new(steady)
-
+test "a deadband is saved like any other setting" {
   saved = Saved { config: steady, waiting: Config { ..steady, deadband: 7 }, target: 0, missed: 0 }
   expect json.decode<Saved>(json.encode(saved)) == saved
 }

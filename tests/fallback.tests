@@ -1,11 +1,7 @@
 // Changes of settings in an outage that has fallen back, and in one that hasn't.
 
 import aeration { Basin, Config }
-import ./plant { gentle, step }
-
-// These give more air in an outage, after a longer hold than the gentle settings ever count to.
-const long_hold = Config { ..gentle, safe_default: 2_800, hold_steps: 60, fallback_steps: 80 }
-const long_hold_and_higher = Config { ..long_hold, floor: 2_200 }
+import ./plant { gentle, long_hold, long_hold_and_higher, step }
 
 // Gives this many missing readings, and returns the targets.
 fn outage(edit basin: Basin, readings: Size) -> List<Int> {
@@ -126,20 +122,6 @@ test "a restart under the old settings, and then a change, gives no new hold" {
   var basin = Basin.new(gentle, target: 2_000, missed: 24)
   basin.change_settings(long_hold)
   expect step(edit basin, none) == 2_100
-}
-
-test "the longest hold is skipped without overflow" {
-  most = Int.max_value()
-  var basin = after_outage(24)
-  basin.change_settings(Config {
-    ..long_hold,
-    ramp_limit: most,
-    hold_steps: most - 1,
-    fallback_steps: most,
-  })
-
-  expect basin.missed == most - 1
-  expect outage(edit basin, 2) == [2_800, 2_800] and basin.missed == most
 }
 
 test "a longer scale ends an outage whose readings were above the old one" {

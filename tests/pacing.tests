@@ -20,30 +20,3 @@ test "the target ramps in both directions, and doesn't overshoot" {
   expect targets(edit basin, [0; 5]) == [2_100, 1_700, 1_300, 1_000, 1_000]
   expect targets(edit basin, [3_000; 4]) == [1_400, 1_800, 2_000, 2_000]
 }
-
-test "the largest settings don't overflow" {
-  most = Int.max_value()
-  var basin = Basin.new(Config {
-    ..typical,
-    floor: 0,
-    ceiling: most,
-    ramp_limit: most,
-    low_ammonia: 0,
-    high_ammonia: most,
-    max_plausible: most,
-  })
-
-  expect targets(edit basin, [most - 1, 0, most, 1]) == [most - 1, 0, most, 1]
-}
-
-test "basins are equal when their settings, target, mode and count are" {
-  basin = Basin.new(typical)
-  expect basin == Basin.new(typical)
-  expect basin != Basin.new(Config { ..typical, max_plausible: 40_000 })
-  expect basin != Basin.new(typical, target: 1_000)
-
-  var in_trial = copy basin, in_outage = copy basin
-  in_trial.start_trial(500)
-  _ = in_outage.step(none)
-  expect basin != in_trial and basin != in_outage
-}

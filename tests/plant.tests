@@ -30,8 +30,13 @@ pub const gentle = Config {
   fallback_steps: 24,
 }
 
+pub const steady = Config { ..gentle, deadband: 50 }
 pub const one_blower_out = Config { ..gentle, ceiling: 2_200 }
 pub const winter = Config { ..gentle, floor: 2_000, ceiling: 3_500, safe_default: 2_500 }
+
+// These give more air in an outage, after a longer hold than the gentle settings ever count to.
+pub const long_hold = Config { ..gentle, safe_default: 2_800, hold_steps: 60, fallback_steps: 80 }
+pub const long_hold_and_higher = Config { ..long_hold, floor: 2_200 }
 
 // Each hundred from `first` to `last`, up or down.
 pub fn hundreds(first: Int, last: Int) -> List<Int> {
@@ -71,4 +76,31 @@ pub fn step(edit basin: Basin, reading: Int?) -> Int {
 // Calls `step` for each reading, and returns the targets.
 pub fn targets(edit basin: Basin, readings: [Int?]) -> List<Int> {
   readings.map(reading => step(edit basin, reading))
+}
+
+// A basin under the gentle settings that has just been asked for others.
+pub fn asked(wanted: Config, target: Int, missed: Int = 0) -> Basin {
+  var basin = Basin.new(gentle, target, missed)
+  basin.change_settings(wanted)
+  expect basin.target == target
+  basin
+}
+
+// A basin under the gentle settings, in a running trial.
+pub fn in_a_trial(target: Int, floor: Int = 400) -> Basin {
+  restored(gentle, :trial(floor), target)
+}
+
+// Gives the same reading until the waiting change takes effect, and returns the targets.
+pub fn wait_out(edit basin: Basin, reading: Int?) -> List<Int> {
+  before = copy basin
+  expect before.waiting is not none
+  var seen = List<Int>()
+  while basin.waiting is not none {
+    expect (basin.config, basin.waiting) == (before.config, before.waiting)
+    seen.push(step(edit basin, reading))
+  }
+
+  expect before.waiting == basin.config
+  seen
 }

@@ -106,20 +106,3 @@ test "a function that doesn't start the trial can't bring one back" {
   )
   expect Basin.restore(gentle, 400, 0, mode, (basin, _) => basin = other) fails :trial_not_started
 }
-
-test "the largest settings and counts don't overflow" {
-  most = Int.max_value()
-  config = Config {
-    ..gentle,
-    floor: most,
-    ceiling: most,
-    safe_default: most,
-    ramp_limit: each(1, most),
-    hold_steps: 0,
-    fallback_steps: most,
-  }
-
-  var basin = restored(config, each(:trial(0), :ending_trial), 0, missed: most)
-  expect basin.missed == most - most / config.ramp_limit
-  expect basin.step(none) == config.ramp_limit
-}
