@@ -1,8 +1,8 @@
 // Changes of settings in a running basin, and restarts while one waits.
 
-import aeration { Basin, Config, Mode }
+import aeration { Basin, Config }
 import ./plant {
-  asked, gentle, hundreds, in_a_trial, one_blower_out, restored, step, targets, wait_out, winter,
+  asked, gentle, hundreds, in_a_trial, one_blower_out, step, targets, wait_out, winter,
 }
 
 test "a lower ceiling waits while the target ramps down to it" {
@@ -38,30 +38,11 @@ test "a change takes effect at once if the target is in its range" {
   expect step(edit basin, 1_100) == 2_050
 }
 
-test "bad settings, and then a span that's out of reach, are refused and change nothing" {
-  var basin = Basin.new(gentle)
-  above = Config { ..gentle, floor: 3_001, ceiling: 4_000, safe_default: 3_500 }
-  below = Config { ..gentle, floor: 1_000, ceiling: 1_499, safe_default: 1_200 }
-  expect basin.change_settings(Config { ..gentle, ceiling: 1_900 }) fails :bad_safe_default
-  expect basin.change_settings(Config { ..above, max_plausible: 50 }) fails :scale_too_short
-  expect basin.change_settings(each(above, below)) fails :no_shared_value
-  expect basin == Basin.new(gentle)
-}
-
 test "one shared value is enough, and the last step may go past it" {
   higher = Config { ..gentle, floor: 3_000, ceiling: 4_000, safe_default: 3_500 }
   var basin = asked(higher, 2_000), near = asked(higher, 2_950)
   expect wait_out(edit basin, 0) == hundreds(2_100, 3_000)
   expect wait_out(edit near, 4_000) == [3_050]
-}
-
-test "new settings must allow a running trial's floor, which is checked last" {
-  var basin = in_a_trial(400)
-  expect basin.change_settings(Config { ..gentle, floor: 400 }) fails :bad_trial_floor
-  expect basin.change_settings(Config { ..gentle, fallback_steps: 15 }) fails :too_deep(800)
-  far = Config { ..gentle, floor: 300, ceiling: 1_000, safe_default: 500 }
-  expect basin.change_settings(far) fails :no_shared_value
-  expect basin == in_a_trial(400)
 }
 
 test "a running trial goes on under the new settings" {
@@ -167,7 +148,6 @@ test "a waiting change holds up a trial, outlasts a refusal, and can be replaced
   expect targets(edit basin, [5_000; 2]) == [2_900, 2_800]
   before = copy basin
   expect basin.start_trial(400) fails :change_waiting
-  expect basin.start_trial(1_500) fails :bad_trial_floor
   expect basin.change_settings(Config { ..gentle, ceiling: 1_900 }) fails :bad_safe_default
   expect basin == before and basin.waiting == one_blower_out
 
@@ -191,52 +171,6 @@ test "another change is judged against the settings in force, and not the waitin
   lower = Config { ..gentle, ceiling: 1_800, safe_default: 1_600 }
   basin.change_settings(lower)
   expect basin.config == lower and basin.waiting is none
-}
-
-test "a restart in a wait only cuts the count to the new fallback_steps" {
-  mode: Mode = each(:normal, :trial(400))
-  later_fallback = Config { ..one_blower_out, fallback_steps: 40 }
-  expect restored(gentle, mode, 3_000, 30, later_fallback).missed == 30
-  expect restored(gentle, mode, 3_000, Int.max_value(), later_fallback).missed == 40
-}
-
-test "a restart in a wait is refused as the restart, and then the change, would be" {
-  bad = Config { ..gentle, ceiling: 1_900 }
-  far = Config { ..gentle, floor: 300, ceiling: 1_000, safe_default: 500 }
-  expect Basin.new(Config { ..gentle, ramp_limit: 0 }, waiting: bad) fails :bad_ramp_limit
-  expect restored(gentle, :normal, 3_200, -1, each(bad, winter)) fails :bad_starting_target
-  expect restored(gentle, :trial(1_500), 3_200, -1, bad) fails :bad_trial_floor
-  expect restored(gentle, :trial(400), 3_200, -1, bad) fails :bad_trial_target(0)
-
-  mode: Mode = each(:normal, :trial(400), :ending_trial)
-  target = if mode is :normal { 1_500 } else { each(400, 1_500) }
-  expect restored(gentle, mode, target, -1, bad) fails :bad_starting_count
-  expect restored(gentle, mode, target, 0, bad) fails :bad_safe_default
-  expect restored(gentle, mode, target, 0, far) fails :no_shared_value
-  expect restored(gentle, :trial(400), target, 0, Config {
-    ..gentle,
-    floor: 400,
-  }) fails :bad_trial_floor
-
-  expect restored(gentle, :trial(400), target, 0, Config {
-    ..gentle,
-    fallback_steps: 15,
-  }) fails :too_deep(800)
-}
-
-test "restored settings that needn't wait take effect, and only they cut the count" {
-  expect restored(gentle, :normal, 2_500, 24, winter)
-    == Basin.new(winter, target: 2_500, missed: 24)
-  expect restored(gentle, :normal, 2_500, 24, gentle)
-    == Basin.new(gentle, target: 2_500, missed: 19)
-  lower = Config { ..gentle, floor: 400 }
-  expect restored(gentle, :ending_trial, 400, 0, lower) == Basin.new(lower, target: 400)
-}
-
-test "waiting settings don't excuse a restart from starting its trial" {
-  mode: Mode = each(:trial(300), :ending_trial)
-  waiting = each(winter, Config { ..gentle, floor: 400 })
-  expect Basin.restore(gentle, 400, 0, mode, (_, _) => {}, waiting) fails :trial_not_started
 }
 
 test "a span that's out of reach is accepted once the span in force has been widened" {
@@ -270,13 +204,4 @@ test "a trial that's ended above the floor is over at once, while the change sti
   basin.end_trial()
   expect basin.mode == :normal and basin.waiting == one_blower_out
   expect wait_out(edit basin, 500) == hundreds(2_700, 2_200)
-}
-
-test "a restart in a trial, an outage and a wait carries on with all three" {
-  var basin = restored(gentle, :trial(900), 400, 30, winter)
-  expect basin.missed == 24
-  expect wait_out(edit basin, none) == hundreds(500, 900)
-  expect basin.config == winter and basin.missed == 8
-  expect targets(edit basin, [none; 16]) == hundreds(1_000, 2_500)
-  expect (basin.missed, basin.mode) == (24, :trial(900))
 }

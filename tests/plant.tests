@@ -30,6 +30,9 @@ pub const gentle = Config {
   fallback_steps: 24,
 }
 
+// An outage has time to ramp to the safe default from 800, and no lower.
+pub const hurried = Config { ..gentle, fallback_steps: 15 }
+
 pub const steady = Config { ..gentle, deadband: 50 }
 pub const one_blower_out = Config { ..gentle, ceiling: 2_200 }
 pub const winter = Config { ..gentle, floor: 2_000, ceiling: 3_500, safe_default: 2_500 }

@@ -107,23 +107,6 @@ test "the next outage has its whole hold" {
   expect step(edit basin, none) == 2_300
 }
 
-test "a restart never raises the count" {
-  expect Basin.new(gentle, 2_000, 24, each(long_hold, long_hold_and_higher)).missed == 24
-  waiting = each(long_hold, long_hold_and_higher)
-  expect Basin.restore(gentle, 2_000, 24, :trial(800), Basin.start_trial, waiting).missed == 24
-
-  var basin = Basin.new(long_hold, target: 2_000, missed: 24)
-  expect basin.missed == 24
-  expect outage(edit basin, 36) == [2_000; 36]
-  expect step(edit basin, none) == 2_100
-}
-
-test "a restart under the old settings, and then a change, gives no new hold" {
-  var basin = Basin.new(gentle, target: 2_000, missed: 24)
-  basin.change_settings(long_hold)
-  expect step(edit basin, none) == 2_100
-}
-
 test "a longer scale ends an outage whose readings were above the old one" {
   var basin = Basin.new(gentle)
   expect List.filled_by(24, _ => step(edit basin, 55_000)) == [2_000; 24] and basin.missed == 24

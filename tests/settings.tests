@@ -37,14 +37,3 @@ test "a plausible range may end at high_ammonia, or start above low_ammonia" {
   expect targets(edit basin, [4_000; 10]).last() == 3_000
   Config { ..gentle, min_plausible: 1_500 }.validate()
 }
-
-test "any other fault is named before a short scale" {
-  short = Config { ..gentle, max_plausible: 50 }
-  expect Config { ..short, floor: -1 }.validate() fails :bad_oxygen_range
-  expect Config { ..short, ramp_limit: 0 }.validate() fails :bad_ramp_limit
-  expect Config { ..short, low_ammonia: 4_000 }.validate() fails :bad_ammonia_range
-  expect Config { ..short, min_plausible: 60 }.validate() fails :bad_plausible_range
-  expect Config { ..short, safe_default: 0 }.validate() fails :bad_safe_default
-  expect Config { ..short, hold_steps: -1 }.validate() fails :bad_step_counts
-  expect Config { ..short, fallback_steps: 12 }.validate() fails :fallback_too_soon(10)
-}

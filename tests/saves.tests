@@ -1,0 +1,26 @@
+// Settings that a plant saves as JSON, with this version of the package or an earlier one.
+
+import aeration { Basin, Config }
+import json { Json }
+import ./plant { gentle, steady }
+
+data Saved is Json { config: Config, waiting: Config?, target: Int, missed: Int }
+
+test "a deadband is saved like any other setting" {
+  saved = Saved { config: steady, waiting: Config { ..steady, deadband: 7 }, target: 0, missed: 0 }
+  expect json.decode<Saved>(json.encode(saved)) == saved
+}
+
+// This is what README.md's example of a change saved, before there was a deadband.
+const old_save = `{"config":{"floor":1500,"ceiling":3000,"ramp_limit":100,"low_ammonia":1000,`
+  + `"high_ammonia":4000,"min_plausible":0,"max_plausible":50000,"safe_default":2000,`
+  + `"hold_steps":3,"fallback_steps":24},"waiting":{"floor":1500,"ceiling":2200,"ramp_limit":100,`
+  + `"low_ammonia":1000,"high_ammonia":4000,"min_plausible":0,"max_plausible":50000,`
+  + `"safe_default":2000,"hold_steps":3,"fallback_steps":24},"target":2500,"missed":0}`
+
+test "settings that were saved before there was a deadband load with 0" {
+  saved = json.decode<Saved>(old_save)
+  basin = Basin.new(saved.config, saved.target, saved.missed, saved.waiting)
+  expect basin.config == Config { ..gentle, deadband: 0 }
+  expect basin.waiting == Config { ..gentle, ceiling: 2_200, deadband: 0 }
+}
