@@ -1,4 +1,4 @@
-// Changes of settings in a running basin, and restarts while one waits.
+// Changes of settings in a running basin. Those in an outage are in change_in_outage.tests.
 
 import aeration { Basin, Config }
 import ./plant {
@@ -10,13 +10,6 @@ test "a lower ceiling waits while the target ramps down to it" {
   expect basin.config == gentle and basin.waiting == one_blower_out
   expect wait_out(edit basin, 5_000) == hundreds(2_900, 2_200)
   expect step(edit basin, 5_000) == 2_200
-}
-
-test "a hold doesn't hold up a change, and the outage carries on" {
-  var basin = asked(one_blower_out, 3_000)
-  expect wait_out(edit basin, none) == hundreds(2_900, 2_200)
-  expect targets(edit basin, [none; 2]) == [2_100, 2_000]
-  expect basin.missed == 10
 }
 
 test "the old ramp limit holds until the change takes effect" {
@@ -96,45 +89,6 @@ test "a trial can be ended while a change waits, but not moved or resumed" {
   expect basin.start_trial(400) fails :change_waiting
   expect basin.mode == :ending_trial
   expect wait_out(edit basin, 500) == hundreds(500, 2_000)
-}
-
-test "the count is cut when a change takes effect" {
-  var basin = Basin.new(gentle)
-  _ = targets(edit basin, [none; 24])
-  basin.change_settings(Config { ..winter, floor: 2_300 })
-  for at, count in [24, 24, 22, 23, 24, 24] {
-    expect step(edit basin, none) == min(2_100 + 100 * at, 2_500) and basin.missed == count
-    expect (basin.waiting is none) == (at >= 2)
-  }
-}
-
-test "asking for the settings in force cancels a change, and cuts the count" {
-  var basin = asked(Config { ..winter, floor: 2_300 }, 2_000, missed: 24)
-  expect targets(edit basin, [none; 2]) == [2_100, 2_200]
-  basin.change_settings(gentle)
-  expect basin.config == gentle and basin.waiting is none and basin.missed == 22
-  expect targets(edit basin, [none; 2]) == [2_100, 2_000]
-}
-
-test "while a change waits, the count stops at the new fallback_steps, and not the old" {
-  higher = Config { ..winter, floor: 2_500, ramp_limit: 1_000, hold_steps: 0 }
-  var later = asked(Config { ..higher, fallback_steps: 26 }, 2_000, missed: 24)
-  expect targets(edit later, [none; 3]) == hundreds(2_100, 2_300) and later.missed == 26
-
-  // Canceling doesn't bring back what was cut.
-  var sooner = asked(Config { ..higher, fallback_steps: 2 }, 2_000, missed: 24)
-  expect sooner.missed == 2
-  sooner.change_settings(gentle)
-  expect sooner.missed == 2
-}
-
-test "after a canceled change has cut the count, what's left of the hold comes again" {
-  hasty = Config { ..winter, floor: 2_500, ramp_limit: 1_000, hold_steps: 0, fallback_steps: 2 }
-  var basin = asked(hasty, 2_000, missed: 24)
-  expect step(edit basin, none) == 2_100
-  basin.change_settings(gentle)
-  expect basin.missed == 2
-  expect targets(edit basin, [none; 2]) == [2_100, 2_000]
 }
 
 test "while a change waits, the new settings say what's plausible" {

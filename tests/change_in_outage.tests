@@ -1,7 +1,10 @@
-// Changes of settings in an outage that has fallen back, and in one that hasn't.
+// What a change of settings does to an outage, and to its count of missing readings.
 
 import aeration { Basin, Config }
-import ./plant { gentle, long_hold, long_hold_and_higher, step }
+import ./plant {
+  asked, gentle, hundreds, long_hold, long_hold_and_higher, one_blower_out, step, targets, wait_out,
+  winter,
+}
 
 // Gives this many missing readings, and returns the targets.
 fn outage(edit basin: Basin, readings: Size) -> List<Int> {
@@ -20,6 +23,56 @@ fn after_outage_in_a_trial(floor: Int) -> Basin {
   _ = outage(edit basin, 1_000)
   basin
 }
+
+// The outage carries on, and its count is cut to suit the new settings.
+
+test "a hold doesn't hold up a change, and the outage carries on" {
+  var basin = asked(one_blower_out, 3_000)
+  expect wait_out(edit basin, none) == hundreds(2_900, 2_200)
+  expect targets(edit basin, [none; 2]) == [2_100, 2_000]
+  expect basin.missed == 10
+}
+
+test "the count is cut when a change takes effect" {
+  var basin = Basin.new(gentle)
+  _ = targets(edit basin, [none; 24])
+  basin.change_settings(Config { ..winter, floor: 2_300 })
+  for at, count in [24, 24, 22, 23, 24, 24] {
+    expect step(edit basin, none) == min(2_100 + 100 * at, 2_500) and basin.missed == count
+    expect (basin.waiting is none) == (at >= 2)
+  }
+}
+
+test "asking for the settings in force cancels a change, and cuts the count" {
+  var basin = asked(Config { ..winter, floor: 2_300 }, 2_000, missed: 24)
+  expect targets(edit basin, [none; 2]) == [2_100, 2_200]
+  basin.change_settings(gentle)
+  expect basin.config == gentle and basin.waiting is none and basin.missed == 22
+  expect targets(edit basin, [none; 2]) == [2_100, 2_000]
+}
+
+test "while a change waits, the count stops at the new fallback_steps, and not the old" {
+  higher = Config { ..winter, floor: 2_500, ramp_limit: 1_000, hold_steps: 0 }
+  var later = asked(Config { ..higher, fallback_steps: 26 }, 2_000, missed: 24)
+  expect targets(edit later, [none; 3]) == hundreds(2_100, 2_300) and later.missed == 26
+
+  // Canceling doesn't bring back what was cut.
+  var sooner = asked(Config { ..higher, fallback_steps: 2 }, 2_000, missed: 24)
+  expect sooner.missed == 2
+  sooner.change_settings(gentle)
+  expect sooner.missed == 2
+}
+
+test "after a canceled change has cut the count, what's left of the hold comes again" {
+  hasty = Config { ..winter, floor: 2_500, ramp_limit: 1_000, hold_steps: 0, fallback_steps: 2 }
+  var basin = asked(hasty, 2_000, missed: 24)
+  expect step(edit basin, none) == 2_100
+  basin.change_settings(gentle)
+  expect basin.missed == 2
+  expect targets(edit basin, [none; 2]) == [2_100, 2_000]
+}
+
+// An outage that has fallen back gets no new hold.
 
 test "an outage that has fallen back heads straight for a new safe default" {
   var basin = after_outage(each(24, 1_000))

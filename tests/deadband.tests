@@ -84,8 +84,3 @@ test "a deadband doesn't hold up a change" {
   expect targets(edit falling, [3_990; 3]) == [2_230, 2_200, 2_200] and falling.waiting is none
   expect targets(edit rising, [1_020; 3]) == [1_970, 2_000, 2_000] and rising.waiting is none
 }
-
-test "a deadband is 0 if it's left out, and any from 0 up is accepted" {
-  expect gentle.deadband == 0
-  Config { ..gentle, deadband: each(0, 1, 3_001, Int.max_value()) }.validate()
-}

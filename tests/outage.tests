@@ -1,3 +1,5 @@
+// Missing and implausible readings: the hold, and then the fallback to the safe default.
+
 import aeration { Basin, Config }
 import ./plant { targets, typical }
 

@@ -1,3 +1,5 @@
+// Where a basin starts, and how its target follows plausible readings.
+
 import aeration { Basin, Config }
 import ./plant { targets, typical }
 

@@ -84,15 +84,10 @@ test "a restart in a wait is refused as the restart, and then the change, would 
   expect restored(gentle, mode, target, -1, bad) fails :bad_starting_count
   expect restored(gentle, mode, target, 0, bad) fails :bad_safe_default
   expect restored(gentle, mode, target, 0, far) fails :no_shared_value
-  expect restored(gentle, :trial(400), target, 0, Config {
-    ..gentle,
-    floor: 400,
-  }) fails :bad_trial_floor
 
-  expect restored(gentle, :trial(400), target, 0, Config {
-    ..gentle,
-    fallback_steps: 15,
-  }) fails :too_deep(800)
+  low_floor = Config { ..gentle, floor: 400 }
+  expect restored(gentle, :trial(400), target, 0, low_floor) fails :bad_trial_floor
+  expect restored(gentle, :trial(400), target, 0, hurried) fails :too_deep(800)
 }
 
 test "a restart tries the function that it's passed after the count, and before a waiting change" {

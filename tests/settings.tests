@@ -1,3 +1,5 @@
+// Which settings are accepted, and which are refused.
+
 import aeration { Basin, Config }
 import ./plant { gentle, targets, typical }
 
@@ -36,4 +38,9 @@ test "a plausible range may end at high_ammonia, or start above low_ammonia" {
   var basin = Basin.new(Config { ..gentle, max_plausible: 4_000 })
   expect targets(edit basin, [4_000; 10]).last() == 3_000
   Config { ..gentle, min_plausible: 1_500 }.validate()
+}
+
+test "a deadband is 0 if it's left out, and any from 0 up is accepted" {
+  expect gentle.deadband == 0
+  Config { ..gentle, deadband: each(0, 1, 3_001, Int.max_value()) }.validate()
 }

@@ -1,3 +1,5 @@
+// Starting, running and ending a low-oxygen trial.
+
 import aeration { Basin, Config }
 import ./plant { gentle, hundreds, targets, typical }
 
