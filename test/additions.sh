@@ -2,10 +2,8 @@
 # The rules have to cover code that isn't written yet. So this adds one function at a time to a copy
 # of the package, and expects the prover to refuse each one that would break a rule.
 set -e
+. test/support/plant.sh
 
-package=$PWD
-work=$(mktemp -d)
-trap 'rm -rf "$work"' EXIT
 cd "$work"
 cp -R "$package"/*.stet "$package/proved" .
 cp aeration.stet base
@@ -13,15 +11,15 @@ cp aeration.stet base
 # Proves the package with the function $1 added to it.
 prove() {
   { cat base; printf '\n%s\n' "$1"; } > aeration.stet
-  stet prove aeration.stet > log 2>&1
+  stet prove aeration.stet > "$log" 2>&1
 }
 
-is_accepted() { prove "$1" || { cat log; exit 1; }; }
+is_accepted() { prove "$1" || fail_with_log; }
 
 # The report has to hold $1, so that a function with a typing mistake isn't taken for a refusal.
 is_refused() {
-  if prove "$2"; then echo "this was accepted: $2"; exit 1; fi
-  grep -q "$1" log || { cat log; exit 1; }
+  if prove "$2"; then fail "this was accepted: $2"; fi
+  grep -q "$1" "$log" || fail_with_log
 }
 
 is_unproved() { is_refused '^prove: NOT READY: .*claim' "$1"; }
