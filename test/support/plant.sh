@@ -11,15 +11,14 @@ fail_with_log() { cat "$log"; exit 1; }
 # Runs a command, and only shows what it printed if it fails.
 quietly() { "$@" > "$log" 2>&1 || fail_with_log; }
 
-# Starts a plant's project as a user would, and moves into it. Its src/ is left empty, and what the
-# starter wrote there is kept in $work/starter, along with its package.stet.
+# Starts a plant's project as a user would, and moves into it. The starter's package.stet is kept
+# as $work/starter.package. Its tests are dropped, since the scripts replace its program.
 new_plant() {
   quietly stet new "$work/plant" tool
   cd "$work/plant"
   quietly stet add "$package" plant/aeration
-  mkdir "$work/starter"
-  mv src/* "$work/starter"
-  cp package.stet "$work/starter"
+  rm src/*.tests
+  cp package.stet "$work/starter.package"
 }
 
 # The settings that a plant's code uses.
