@@ -5,11 +5,13 @@ set -e
 . test/support/plant.sh
 . test/support/bans.sh
 
+build_library() { stet build "$file" --dev --lib "$language" -o "tmp/$language" > "$log" 2>&1; }
+
 # Builds first_target into a library at $file, for $language.
 library() {
   first_target "$@" > "$file"
   echo 'export fn target(reading: Int) -> Int { first_target(reading) catch _ { -1 } }' >> "$file"
-  stet build "$file" --dev --lib "$language" -o "tmp/$language" > "$log" 2>&1
+  build_library
 }
 
 keeps_the_ban() {
@@ -42,4 +44,14 @@ for layout in "$work"/*.layout; do
       rm "$file"
     done
   done < "$work/bans"
+done
+
+# As README.md says, a library for these languages can't pass on a ConfigError, but may catch it.
+cp "$work/starter.package" package.stet
+file=controller/controller.stet
+for language in python rust go; do
+  builds library ''
+  echo 'export fn check() fails aeration.ConfigError { gentle.validate() }' >> "$file"
+  if build_library; then fail "a library for $language passed on a ConfigError"; fi
+  grep -q 'error: not-exportable: `check`' "$log" || fail_with_log
 done

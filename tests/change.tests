@@ -81,6 +81,20 @@ test "an ending trial is over when a lower floor takes effect, but not if nothin
   expect basin.config.floor == 400 and basin.waiting is none and basin.mode == :normal
 }
 
+test "a faster ramp waits for an ending trial, but not for a running one" {
+  var late = in_a_trial(400)
+  late.change_settings(Config { ..gentle, ramp_limit: 1, fallback_steps: 2_000 })
+  var early = copy late
+
+  late.end_trial()
+  late.change_settings(gentle)
+  expect wait_out(edit late, 5_000).size == 1_100
+
+  early.change_settings(gentle)
+  early.end_trial()
+  expect targets(edit early, [5_000; 11]) == hundreds(500, 1_500) and early.mode == :normal
+}
+
 test "a trial can be ended while a change waits, but not moved or resumed" {
   var basin = in_a_trial(400, floor: 900)
   basin.change_settings(winter)

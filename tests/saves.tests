@@ -24,3 +24,16 @@ test "settings that were saved before there was a deadband load with 0" {
   expect basin.config == Config { ..gentle, deadband: 0 }
   expect basin.waiting == Config { ..gentle, ceiling: 2_200, deadband: 0 }
 }
+
+test "a misspelled setting that may be left out loads as 0, unless the save is read strictly" {
+  saved = Saved {
+    config: Config { ..steady, min_plausible: 1 },
+    waiting: none,
+    target: 0,
+    missed: 0,
+  }
+
+  text = json.encode(saved).replace("deadband", "dead_band").replace("min_plausible", "minimum")
+  expect json.decode<Saved>(text).config == gentle
+  expect json.decode_strict<Saved>(text) fails
+}
