@@ -3,7 +3,7 @@
 set -e
 . test/support/plant.sh
 
-new_plant
+new_plant empty
 
 # Writes each example to N.stet, and the line that follows it to N.says.
 awk -v work="$work" '
@@ -13,10 +13,12 @@ awk -v work="$work" '
   /^```stet$/ { is_inside = 1; n += 1 }
 ' "$package/README.md"
 
+# The first is the settings, which the others import.
+mv "$work/1.stet" src/basins.stet
+
 for example in "$work"/*.stet; do
   cp "$example" src/main.stet
-  quietly stet build --dev
-  printed=$(tmp/main)
+  printed=$(stet run)
   grep -qF "This prints \`$printed\`." "${example%.stet}.says" || fail "it printed $printed"
 done
 

@@ -11,7 +11,7 @@ test "a deadband is saved like any other setting" {
   expect json.decode<Saved>(json.encode(saved)) == saved
 }
 
-// This is what README.md's example of a change saved, before there was a deadband.
+// This is what a plant with no trials saved while a change waited, before there was a deadband.
 const old_save = `{"config":{"floor":1500,"ceiling":3000,"ramp_limit":100,"low_ammonia":1000,`
   + `"high_ammonia":4000,"min_plausible":0,"max_plausible":50000,"safe_default":2000,`
   + `"hold_steps":3,"fallback_steps":24},"waiting":{"floor":1500,"ceiling":2200,"ramp_limit":100,`

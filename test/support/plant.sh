@@ -11,13 +11,13 @@ fail_with_log() { cat "$log"; exit 1; }
 # Runs a command, and only shows what it printed if it fails.
 quietly() { "$@" > "$log" 2>&1 || fail_with_log; }
 
-# Starts a plant's project as a user would, and moves into it. The starter's package.stet is kept
-# as $work/starter.package. Its tests are dropped, since the scripts replace its program.
+# Starts a plant's project as a user would, and moves into it. Any arguments go to `stet new`. The
+# starter's package.stet is kept as $work/starter.package, and its tests are dropped.
 new_plant() {
-  quietly stet new "$work/plant" tool
+  quietly stet new "$work/plant" tool "$@"
   cd "$work/plant"
   quietly stet add "$package" plant/aeration
-  rm src/*.tests
+  rm -f src/*.tests
   cp package.stet "$work/starter.package"
 }
 
