@@ -60,7 +60,11 @@ compare() {
   echo "$2, $3, in the program $1: $((old / 576000)) before, and $((new / 576000)) now$mark"
 }
 
-for replay in one list pairs; do build $replay $replay; done
+# A call is inlined in a program that seldom names it, and not in one that often does, and an edit
+# can help one and hurt the other. So each replay has a program to itself, and they also share one.
+replays='one list pairs changes waits trials starts restarts'
+for replay in $replays; do build $replay $replay; done
+build together $replays
 
 adds_up_to one day 237797501500
 adds_up_to list day 237799000000
@@ -69,10 +73,19 @@ adds_up_to list trial 180980102000
 adds_up_to pairs day 237799000000
 
 slower=0
-compare one one day
-compare list list day
-compare list list deadband
-compare list list trial
-compare pairs pairs day
+for replay in $replays; do
+  case $replay in
+    one | list | pairs) scenes='day deadband trial outage random ending waiting' ;;
+    restarts) scenes='day trial ending waiting' ;;
+    changes) scenes='day trial' ;;
+    starts) scenes='day waiting' ;;
+    *) scenes=day ;;
+  esac
+
+  for scene in $scenes; do
+    compare $replay $replay $scene
+    compare together $replay $scene
+  done
+done
 
 [ $slower = 0 ] || fail "$slower replays take more instructions than at $baseline"
