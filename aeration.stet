@@ -226,19 +226,20 @@ pub fn Basin.step(edit self, reading: Int?) -> Int {
   }
 
   // A waiting change already says where to aim, though not yet how fast.
-  (aim, missed) = @aim_for(reading)
-  target = ramp(@target, aim, @config.ramp_limit)
   if @waiting is some(wanted) {
+    (aim, missed) = @aim_under(wanted, reading)
+    target = ramp(@target, aim, @config.ramp_limit)
     self = build_sealed_basin(@config, wanted, target, @mode, missed)
-  } else {
-    // With nothing waiting, the settings stay and the count needs no cut. So for speed, the usual
-    // step doesn't build a new basin.
-    @target = target
-    @missed = missed
-    @mode = mode_at(@config, target, @mode)
-    @seal = Seal.of((@config, @waiting, @target, @mode, @missed))
+    return target
   }
 
+  // For speed, the usual step has a path of its own, which reads the settings where they lie and
+  // only writes the mode if it changes. Sharing one aim took up to a fifth longer.
+  (aim, missed) = @aim_under(@config, reading)
+  @missed = missed
+  @target = ramp(@target, aim, @config.ramp_limit)
+  if is_trial_over(@config, @target, @mode) { @mode = :normal }
+  @seal = Seal.of((@config, @waiting, @target, @mode, @missed))
   @target
 }
 
@@ -303,14 +304,10 @@ pub fn Basin.end_trial(edit self) {
 
 fn Basin.has_fallen_back(self) -> Bool { @waiting is none and @missed == @config.fallback_steps }
 
-// The settings that were last asked for. They're borrowed, since a copy would slow every step.
-fn Basin.wanted(self) -> read Config {
-  if @waiting is some(wanted) { wanted } else { @config }
-}
-
 // Where this reading sends the next step, and the count of missing readings after it.
-fn Basin.aim_for(self, reading: Int?) -> (Int, Int) {
-  wanted = @wanted()
+fn Basin.aim_under(self, wanted: Config, reading: Int?) -> (Int, Int) {
+  proved require wanted == (@waiting else @config)
+
   floor = floor_under(wanted, @mode)
   if wanted.plausible(reading) is some(ammonia) {
     return (resting_point(wanted, floor, ammonia, @target), 0)
@@ -359,8 +356,12 @@ fn has_to_wait(config: Config, wanted: Config, target: Int, mode: Mode) -> Bool 
 }
 
 // An ending trial is over once the target has reached the floor that's in force.
+fn is_trial_over(config: Config, target: Int, mode: Mode) -> Bool {
+  mode is :ending_trial and target >= config.floor
+}
+
 fn mode_at(config: Config, target: Int, mode: Mode) -> Mode {
-  if mode is :ending_trial and target >= config.floor { :normal } else { mode }
+  if is_trial_over(config, target, mode) { :normal } else { mode }
 }
 
 fn floor_under(settings: Config, mode: Mode) -> Int {
