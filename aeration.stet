@@ -335,18 +335,20 @@ fn build_sealed_basin(
     or (wanted != config and not must_wait(config, wanted, target, mode))
   claim result.keeps_count(missed)
 
-  waits = has_to_wait(config, wanted, target, mode)
-  in_force = if waits { config } else { wanted }
-  waiting: Config? = if waits { wanted } else { none }
-  next_mode = mode_at(in_force, target, mode)
-  count = if waits {
-    min(missed, wanted.fallback_steps)
+  // For speed, each outcome builds its own basin. Choosing field by field makes a change slower.
+  if has_to_wait(config, wanted, target, mode) {
+    waiting: Config? = wanted
+    next_mode = mode_at(config, target, mode)
+    count = min(missed, wanted.fallback_steps)
+    seal = Seal.of((config, waiting, target, next_mode, count))
+    Basin { config, waiting, target, mode: next_mode, missed: count, seal }
   } else {
-    wanted.carried_count(target, missed)
+    waiting: Config? = none
+    next_mode = mode_at(wanted, target, mode)
+    count = wanted.carried_count(target, missed)
+    seal = Seal.of((wanted, waiting, target, next_mode, count))
+    Basin { config: wanted, waiting, target, mode: next_mode, missed: count, seal }
   }
-
-  seal = Seal.of((in_force, waiting, target, next_mode, count))
-  Basin { config: in_force, waiting, target, mode: next_mode, missed: count, seal }
 }
 
 // A change waits until the target is in its range. Asking for the settings in force is no change.
