@@ -20,9 +20,11 @@ pub fn demand(settings: Config, floor: Int, ammonia: Int) -> Int {
 
   if ammonia <= settings.low_ammonia { return floor }
   if ammonia >= settings.high_ammonia { return settings.ceiling }
-  span = i128(settings.high_ammonia - settings.low_ammonia)
+
+  // For speed, the span is unsigned, which spares the division its tests of the divisor's sign.
+  span = u64(settings.high_ammonia - settings.low_ammonia)
   line = i128(settings.ceiling - floor) * i128(ammonia - settings.low_ammonia)
-  floor + Int((line + span - 1) / span)
+  floor + Int((line + i128(span - 1)) / i128(span))
 }
 
 // Where a lasting reading leaves `target`: as near to where it is as the deadband allows.
