@@ -298,7 +298,8 @@ pub fn Basin.end_trial(edit self) {
   claim @mode == if @target < @config.floor { :ending_trial } else { :normal }
   claim @config == old @config and @target == old @target and @missed == old @missed
 
-  @mode = mode_at(@config, @target, :ending_trial)
+  // This is what mode_at would give, but that makes the call a tenth slower for some callers.
+  @mode = if @target < @config.floor { :ending_trial } else { :normal }
   @seal = Seal.of((@config, @waiting, @target, @mode, @missed))
 }
 

@@ -113,6 +113,10 @@ pub fn trials(scene: Scene, days: Int) -> Int {
   })
 }
 
+pub fn ends(scene: Scene, days: Int) -> Int {
+  repeat(scene, days, (edit basin, _) => basin.end_trial())
+}
+
 pub fn starts(scene: Scene, days: Int) -> Int {
   repeat(scene, days, (edit basin, turn) => {
     basin = Basin.new(basin.config, basin.target, turn % 30, basin.waiting)

@@ -62,7 +62,7 @@ compare() {
 
 # A call is inlined in a program that seldom names it, and not in one that often does, and an edit
 # can help one and hurt the other. So each replay has a program to itself, and they also share one.
-replays='one list pairs changes waits trials starts restarts'
+replays='one list pairs changes waits trials ends starts restarts'
 for replay in $replays; do build $replay $replay; done
 build together $replays
 
