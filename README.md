@@ -441,6 +441,9 @@ may call them as any code may, so it could step twice, replace the basin or star
   does was only tried by hand.
 - The examples above, and that `set_deadband` keeps the rest of what you last asked for
   (test/readme.sh).
+- That stepping, changing settings, trials and restarts take no more instructions, to within 1%,
+  than in the earlier version that test/speed.sh names. It's skipped without valgrind or git's
+  history.
 - The demo.
 
 test/additions.sh adds functions that break the rules to a copy of the package, to show that each is
