@@ -233,8 +233,9 @@ pub fn Basin.step(edit self, reading: Int?) -> Int {
     return target
   }
 
-  // For speed, the usual step has a path of its own, which reads the settings where they lie and
-  // only writes the mode if it changes. Sharing one aim took up to a fifth longer.
+  // With nothing waiting, the settings stay and the count needs no cut. So for speed, the usual
+  // step builds no basin, has an aim of its own, and only writes the mode if it changes. Without
+  // those last two, it takes up to a fifth longer.
   (aim, missed) = @aim_under(@config, reading)
   @missed = missed
   @target = ramp(@target, aim, @config.ramp_limit)

@@ -22,27 +22,24 @@ const vast = Config { ..settings, floor: far, ceiling: far, safe_default: far, f
 // What a replay starts from, and the readings that it gets on each day.
 pub data Scene { first: Basin, readings: List<Int?> }
 
+// In the last two, the target has so far to go that no replay sees it arrive.
+pub type SceneKind = day | deadband | trial | outage | random | ending | waiting
+
 // A scene is chosen as the program runs, so that the compiler can't fold its settings in.
-pub fn Scene.named(name: Str) -> Scene {
-  deadband = if name == "deadband" { 50 } else { 0 }
+pub fn Scene.new(kind: SceneKind) -> Scene {
+  deadband = if kind is :deadband { 50 } else { 0 }
   var first = Basin.new(Config { ..settings, deadband }, target: 2_000)
   var readings = List.filled_by(288, daily_reading)
-  match name {
-    "day" | "deadband" => {}
-    "trial" => first.start_trial(400)
-    "outage" => readings = List.filled_by(288, _ => none)
-    "random" => {
+  match kind {
+    :day | :deadband => {}
+    :trial => first.start_trial(400)
+    :outage => readings = List.filled_by(288, _ => none)
+    :random => {
       var rng = random.new(1)
       readings = List.filled_by(288, _ => rng.below(5_000))
     }
-    // In these two, the target has so far to go that no replay sees it arrive.
-    "ending" => {
-      first = Basin.restore(vast, 0, 0, :ending_trial, Basin.start_trial)
-    }
-    "waiting" => {
-      first = Basin.new(Config { ..vast, floor: 0 }, target: far, waiting: settings)
-    }
-    else => panic("no scene has that name")
+    :ending => first = Basin.restore(vast, 0, 0, :ending_trial, Basin.start_trial)
+    :waiting => first = Basin.new(Config { ..vast, floor: 0 }, target: far, waiting: settings)
   }
 
   Scene { first, readings }

@@ -5,7 +5,7 @@ fn daily_sums(scene: Scene) -> List<Int> {
 }
 
 test "a day's targets add up to the known sums" {
-  expect daily_sums(Scene.named("day")) == [653_000, 651_500]
-  expect daily_sums(Scene.named("deadband")) == [652_984, 651_484]
-  expect daily_sums(Scene.named("trial")) == [508_902, 495_800]
+  expect daily_sums(Scene.new(:day)) == [653_000, 651_500]
+  expect daily_sums(Scene.new(:deadband)) == [652_984, 651_484]
+  expect daily_sums(Scene.new(:trial)) == [508_902, 495_800]
 }

@@ -1,6 +1,6 @@
 #!/bin/sh
 # Builds bench/replays.stet against this version and against an earlier one, and expects no replay
-# to take more instructions than it did. A count, unlike a time, doesn't depend on the machine's load.
+# to take more instructions than it did. Unlike a time, a count doesn't vary with a machine's load.
 set -e
 . test/support/plant.sh
 
@@ -29,13 +29,14 @@ build() {
   program=$1
   shift
   {
-    echo 'import ./replays { Scene }'
+    echo 'import ./replays { Scene, SceneKind }'
     echo 'fn main() {'
     echo '  [replay, scene, days] = Env.args() else panic("expected a replay, a scene and days")'
+    echo '  kind = SceneKind.from_name(scene) else panic("no scene has that name")'
     echo '  count = days.to_int() else panic("expected a number of days")'
     for replay in "$@"; do
       echo "  if replay == \"$replay\" {"
-      echo "    Console.print(\"{replays.$replay(Scene.named(scene), count)}\")"
+      echo "    Console.print(\"{replays.$replay(Scene.new(kind), count)}\")"
       echo '  }'
     done
     echo '}'
