@@ -16,13 +16,14 @@ const settings = Config {
   fallback_steps: 24,
 }
 
-const far = 1_000_000_000_000
+// A year of steps moves a target by less than this, and a year of such targets adds up to an Int.
+const far = 20_000_000_000
 const vast = Config { ..settings, floor: far, ceiling: far, safe_default: far, fallback_steps: far }
 
 // What a replay starts from, and the readings that it gets on each day.
 pub data Scene { first: Basin, readings: List<Int?> }
 
-// In the last two, the target has so far to go that no replay sees it arrive.
+// In the last two, the target has so far to go that it takes over a year to arrive.
 pub type SceneKind = day | deadband | trial | outage | random | ending | waiting
 
 // A scene is chosen as the program runs, so that the compiler can't fold its settings in.
