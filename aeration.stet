@@ -225,17 +225,22 @@ pub fn Basin.step(edit self, reading: Int?) -> Int {
       }
   }
 
-  // A waiting change already says where to aim, though not yet how fast.
+  // For speed, these two paths are kept apart, the mode is only written if it changes, and a basin
+  // is only built when a change takes effect. A shared path made steps up to a fifth slower.
   if @waiting is some(wanted) {
+    // A waiting change already says where to aim, though not yet how fast.
     (aim, missed) = @aim_under(wanted, reading)
-    target = ramp(@target, aim, @config.ramp_limit)
-    self = build_sealed_basin(@config, wanted, target, @mode, missed)
-    return target
+    @missed = missed
+    @target = ramp(@target, aim, @config.ramp_limit)
+    if is_trial_over(@config, @target, @mode) { @mode = :normal }
+    @seal = Seal.of((@config, @waiting, @target, @mode, @missed))
+    if not has_to_wait(@config, wanted, @target, @mode) {
+      self = build_sealed_basin(@config, wanted, @target, @mode, @missed)
+    }
+
+    return @target
   }
 
-  // With nothing waiting, the settings stay and the count needs no cut. So for speed, the usual
-  // step builds no basin, has an aim of its own, and only writes the mode if it changes. Without
-  // those last two, it takes up to a fifth longer.
   (aim, missed) = @aim_under(@config, reading)
   @missed = missed
   @target = ramp(@target, aim, @config.ramp_limit)
