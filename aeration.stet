@@ -320,7 +320,8 @@ fn Basin.aim_under(self, wanted: Config, reading: Int?) -> (Int, Int) {
     return (resting_point(wanted, floor, ammonia, @target), 0)
   }
 
-  missed = min(@missed, wanted.fallback_steps - 1) + 1
+  // For speed, this is an `if` and not a `min`, which made a step in a long outage slower.
+  missed = if @missed < wanted.fallback_steps { @missed + 1 } else { wanted.fallback_steps }
 
   // A dead probe mustn't keep the target below a floor that has come back, or hold up a change.
   if missed <= wanted.hold_steps { return (@target.clamp(floor, wanted.ceiling), missed) }
